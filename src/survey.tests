@@ -1,0 +1,35 @@
+test "columns are found by name, and lines are counted as an editor counts them" {
+  soundings = parse("\u{feff}Depth, boat, Y, X\r\n4.25,Tern, 20 ,10\r\n\r\n-0.5,Tern,-2,1.5\r\n")
+  expect soundings == [
+    Sounding { line: 2, x: 10_000, y: 20_000, depth: 4250 },
+    Sounding { line: 4, x: 1500, y: -2000, depth: -500 },
+  ]
+
+  expect at_line(soundings, 4) == soundings[1]
+  expect at_line(soundings, each(0, 3, 5)) is none
+}
+
+test "a survey with a bad row is refused" {
+  expect parse("x,y,depth\n1,2,3\n1,2,\n") fails Problem.not_a_number(3, "depth")
+  expect parse("x,y,depth\n1,2,-9999\n") fails Problem.out_of_range(2, "depth")
+  expect parse("x,y,depth\n1e9,2,3\n") fails Problem.out_of_range(2, "x")
+  expect parse("x,y,depth\n1,2\n") fails Problem.not_csv(_)
+}
+
+// A z column is often a height, whose sign is the other way around.
+expect parse("x,y,z\n1,2,-3\n") fails Problem.no_column("depth")
+expect parse("x,y,depth\n") fails Problem.empty
+
+test "any soundings read back as they were written" (first: Sounding, rest: List<Sounding>) {
+  var text = "x,y,depth\n", expected = List<Sounding>()
+  for index, each in [first] + rest {
+    text.add("{meters.text(each.x)},{meters.text(each.y)},{meters.text(each.depth)}\n")
+    expected.push(Sounding { ..each, line: index + 2 })
+  }
+
+  expect parse(text) == expected
+}
+
+test "no text makes the reader panic" (body: Text) {
+  _ = parse("x,y,depth\n{body}") catch _ { [] }
+}
