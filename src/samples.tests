@@ -1,0 +1,23 @@
+// Soundings for tests. At 1:10,000 a character covers 15 by 30 m.
+import ./meters { Meters }
+import ./sounding { Sounding }
+
+pub fn sounding_at(line: Size, x: Int, y: Int, depth: Meters) -> Sounding {
+  Sounding { line, x: x * 1000, y: y * 1000, depth: depth.units }
+}
+
+// Generated points lie on a small, coarse grid, so that labels collide and distances tie.
+pub type Step = Int where -12 <= it <= 12
+pub type Level = Int where -4 <= it <= 40
+pub data Point { east: Step, north: Step, level: Level }
+
+// A survey is never empty, so this begins with a point of its own.
+pub fn survey_of(points: [Point]) -> List<Sounding> {
+  var soundings: List<Sounding> = [sounding_at(2, 0, 0, 9.5)]
+  for index, point in points {
+    depth = Meters.units(point.level * point.level.abs() * 25)
+    soundings.push(sounding_at(index + 3, point.east * 15, point.north * 15, depth))
+  }
+
+  soundings
+}
