@@ -21,3 +21,16 @@ pub fn survey_of(points: [Point]) -> List<Sounding> {
 
   soundings
 }
+
+// A flat seabed at 10 m, sounded every 10 m over 300 by 300 m, with rocks at these places.
+pub fn seabed_with(rocks: [(Int, Int, Meters)]) -> List<Sounding> {
+  var soundings = List<Sounding>()
+  for y in 0..=300 by 10 {
+    for x in 0..=300 by 10 {
+      depth = rocks.first_where(rock => rock.0 == x and rock.1 == y).map(rock => rock.2) else 10
+      soundings.push(sounding_at(soundings.size + 2, x, y, depth))
+    }
+  }
+
+  soundings
+}

@@ -1,0 +1,107 @@
+// The first selection. Soundings are proposed and then placed, both from the shallowest down, so
+// when two want the same room the shallower one gets it.
+import arrays
+import ./labels { Labels, character_width }
+import ./rules { Rules }
+import ./sounding { Depth, Line, Sounding, squared_distance }
+
+// `crowded` has the soundings that were proposed, but whose labels collided with shallower ones.
+pub data Selection { labels: Labels, crowded: List<Line> }
+
+pub fn first_selection(survey: [Sounding], rules: Rules) -> Selection {
+  require survey.size > 0
+  claim every label in result.labels.printed { survey.has(label) }
+  claim result.labels.scale == rules.scale
+
+  // **The shallowest point is printed.**
+  claim any label in result.labels.printed {
+    every each in survey { label.depth <= each.depth }
+  }
+
+  var placed = Labels.new(rules.scale), crowded = List<Line>()
+  proposed = proposals(survey, rules)
+  for at, proposal in proposed {
+    invariant if at == 0 { placed.printed.size == 0 } else { placed.printed.has(proposed[0]) }
+
+    if not placed.add(proposal) { crowded.push(proposal.line) }
+  }
+
+  Selection { labels: placed, crowded }
+}
+
+// Returns the top of each shoal, and each sounding that has no shallower proposal within the
+// spacing. The shallowest comes first.
+fn proposals(survey: [Sounding], rules: Rules) -> List<Sounding> {
+  require survey.size > 0
+  claim result.size > 0 and every each in survey { result[0].depth <= each.depth }
+  claim every proposal in result { survey.has(proposal) }
+
+  tops = shoal_tops(survey, rules)
+  by_depth = survey.sorted_by(each => each.depth)
+  var proposed: List<Sounding> = [by_depth[0]]
+  var nearby = Nearby { radius: rules.spacing * rules.scale }
+  nearby.add(by_depth[0])
+  for each in by_depth[1..] {
+    if tops.has(each.line) or not nearby.has_any(each) {
+      proposed.push(each)
+      nearby.add(each)
+    }
+  }
+
+  proposed
+}
+
+// A square of a grid, by its column and row.
+type Square = (Int, Int)
+
+fn square_of(point: Sounding, side: Int) -> Square {
+  (point.x.floor_div(side), point.y.floor_div(side))
+}
+
+// A square and the eight that touch it. Its own comes first, since a search often ends there.
+const block = [(0, 0), (-1, 0), (1, 0), (0, -1), (0, 1), (-1, -1), (-1, 1), (1, -1), (1, 1)]
+
+fn block_around(square: Square) -> [Square; 9] {
+  arrays.map(block, ((east, north)) => (square.0 + east, square.1 + north))
+}
+
+// Soundings, filed under squares as wide as the radius.
+type Nearby { radius: Int, squares: Map<Square, List<Sounding>> = Map() }
+
+fn Nearby.add(edit self, point: Sounding) {
+  @squares.get_or_insert(square_of(point, @radius), []).push(point)
+}
+
+// Returns true if a sounding that was added is less than the radius away.
+fn Nearby.has_any(self, point: Sounding) -> Bool {
+  limit = i128(@radius) * i128(@radius)
+  block_around(square_of(point, @radius)).any(square => {
+    @squares.get(square) is some(filed) and filed.any(each => squared_distance(point, each) < limit)
+  })
+}
+
+type Relief { shallowest: Sounding, deepest: Depth }
+
+fn is_shallower(a: Sounding, b: Sounding) -> Bool { (a.depth, a.line) < (b.depth, b.line) }
+
+// A top is the shallowest sounding in a block of squares, each a character wide. It has to stand
+// more than the tolerance above some other sounding there, or every ripple would be one.
+fn shoal_tops(survey: [Sounding], rules: Rules) -> Set<Line> {
+  var squares = Map<Square, Relief>()
+  for each in survey {
+    square = square_of(each, character_width(rules.scale))
+    edit relief = squares.get_or_insert(square, Relief { shallowest: each, deepest: each.depth })
+    if is_shallower(each, relief.shallowest) { relief.shallowest = each }
+    relief.deepest = max(relief.deepest, each.depth)
+  }
+
+  var tops = Set<Line>()
+  for square, relief in squares {
+    top = relief.shallowest
+    around = block_around(square).filter_map(each => squares.get(each))
+    if around.any(each => is_shallower(each.shallowest, top)) { continue }
+    if around.any(each => each.deepest - top.depth > rules.tolerance) { tops.add(top.line) }
+  }
+
+  tops
+}
