@@ -61,6 +61,8 @@ pub table figure_size(depth: Depth) -> Int {
 
 // Returns the square of the distance between two soundings, exactly.
 pub fn squared_distance(a: Sounding, b: Sounding) -> i128 {
+  claim result == (a.x - b.x) * (a.x - b.x) + (a.y - b.y) * (a.y - b.y)
+
   east = i128(a.x - b.x)
   north = i128(a.y - b.y)
   east * east + north * north
