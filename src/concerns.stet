@@ -97,11 +97,15 @@ pub fn Concern.topic(self) -> Topic {
 // One question in the queue. Its concerns run from the shallowest down.
 pub data Spot { topic: Topic, concerns: List<Concern> } where concerns.size > 0
 
+pub fn Spot.shallowest(self) -> Sounding { @concerns[0].sounding }
+
+pub fn Spot.lines(self) -> List<Line> { @concerns.map(concern => concern.sounding.line) }
+
 // The worst hidden shallows come first, then the shallowest crowded spots, and then the referrals.
 fn Spot.rank(self) -> (Int, Int) {
   match @topic {
     :hidden_by(_) => (0, -@concerns[0].shallower_by())
-    :crowded_by(_) => (1, @concerns[0].sounding.depth)
+    :crowded_by(_) => (1, @shallowest().depth)
     :referred(position) => (2, position)
   }
 }

@@ -8,8 +8,6 @@ fn chart_of(survey: [Sounding], printed: Size) -> Chart {
   Chart.new(survey, placed)
 }
 
-fn lines_in(spot: Spot) -> List<Line> { spot.concerns.map(concern => concern.sounding.line) }
-
 test "a point is flagged a millimeter past the tolerance, and not at it" {
   survey = [sounding_at(2, 0, 0, 10), sounding_at(3, 5, 0, 9.5), sounding_at(4, 0, 5, 9.499)]
   expect find(chart_of(survey, 1), 500, Set(), [])
@@ -46,6 +44,6 @@ test "the queue has the worst hidden shallow first, then crowded spots, then ref
   expect spots.map(spot => spot.topic)
     == [:hidden_by(3), :hidden_by(2), :crowded_by(2), :referred(0)]
 
-  expect spots.map(spot => lines_in(spot)) == [[6, 5], [4], [7], [8, 9]]
+  expect spots.map(spot => spot.lines()) == [[6, 5], [4], [7], [8, 9]]
   expect spots[3].concerns.map(concern => concern.kind) == [:hidden_shallow, :cleared]
 }

@@ -65,7 +65,10 @@ pub fn Labels.add(edit self, wanted: Sounding) -> Bool {
   claim @scale == old @scale
 
   if not @in_the_way(wanted).is_empty() { return false }
-  @printed.insert(@printed.partition_point(label => label.x <= wanted.x), wanted)
+
+  // Ties go from south to north, so that the order doesn't depend on that of the edits.
+  at = @printed.partition_point(label => (label.x, label.y) < (wanted.x, wanted.y))
+  @printed.insert(at, wanted)
   true
 }
 

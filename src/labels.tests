@@ -39,3 +39,10 @@ test "searching a strip finds what searching everything does" (points: List<Poin
       == labels.printed.min_by(label => (squared_distance(each, label), -label.depth, label.line))
   }
 }
+
+test "labels in one column have the same order however they were added" {
+  (south, north) = (sounding_at(2, 0, 0, 4), sounding_at(3, 0, 100, 4))
+  var labels = Labels.new(10_000)
+  for label in each([south, north], [north, south]) { expect labels.add(label) }
+  expect labels.printed == [south, north]
+}

@@ -1,0 +1,120 @@
+// A chart in progress, and the decisions that the cartographer can make about it.
+import ./chart { Chart }
+import ./concerns { Concern, Referral, Spot, flags, misleads }
+import ./rules { Rules }
+import ./selection { first_selection }
+import ./sounding { Line, Sounding }
+
+// What it takes to undo a decision.
+type Step =
+  | printed(dropped: List<Sounding>, was_crowded: Bool)
+  | kept(List<Line>)
+  | referred
+  | withdrew(position: Size, Referral)
+
+pub type Draft {
+  pub readonly rules: Rules,
+  pub readonly chart: Chart,
+  // Soundings that lost a collision in the first selection, and haven't been decided since.
+  pub readonly crowded: Set<Line>,
+  pub readonly referrals: List<Referral> = [],
+  // Each step comes with the sounding that it was about.
+  history: List<(Sounding, Step)> = [],
+}
+  claim @chart.labels.scale == @rules.scale
+
+pub table Refusal  | message: Str {
+  already_printed  | "That sounding is already printed."
+  no_room          | "Its label would overlap another. Swap it in instead."
+  still_flagged    | "A hidden shallow can't be dismissed. Print it or refer it."
+  already_referred | "That spot has already been referred."
+  not_referred     | "That spot hasn't been referred."
+  nothing_to_undo  | "There's nothing to undo."
+}
+
+pub fn Draft.new(take survey: List<Sounding>, rules: Rules) -> Draft {
+  require survey.size > 0
+  claim result.rules == rules and result.chart.survey.value == survey
+  claim any label in result.chart.labels.printed {
+    every each in survey { label.depth <= each.depth }
+  }
+
+  first = first_selection(survey, rules)
+  Draft { rules, crowded: Set.of(first.crowded), chart: Chart.new(survey, first.labels) }
+}
+
+pub fn Draft.concerns(self) -> List<Concern> {
+  claim every point in @chart.survey.value {
+    if misleads(@chart.labels.printed, point, @rules.tolerance) { flags(result, point) }
+  }
+
+  concerns.find(@chart, @rules.tolerance, @crowded, @referrals)
+}
+
+pub fn Draft.spots(self) -> List<Spot> {
+  claim every point in @chart.survey.value {
+    if misleads(@chart.labels.printed, point, @rules.tolerance) {
+      any spot in result { flags(spot.concerns, point) }
+    }
+  }
+
+  concerns.gather(@concerns())
+}
+
+pub fn Draft.is_printed(self, point: Sounding) -> Bool { @chart.labels.nearest(point) == point }
+
+// Returns the labels that a swap would take off: those in the way, or else the nearest.
+pub fn Draft.swapped_for(self, wanted: Sounding) -> List<Sounding> {
+  in_the_way = @chart.labels.in_the_way(wanted)
+  if in_the_way.is_empty() { [@chart.labels.nearest(wanted)] } else { in_the_way }
+}
+
+pub fn Draft.add(edit self, wanted: Sounding) { @print(wanted, []) }
+
+pub fn Draft.swap(edit self, wanted: Sounding) { @print(wanted, @swapped_for(wanted)) }
+
+fn Draft.print(edit self, wanted: Sounding, take dropped: List<Sounding>) {
+  if @is_printed(wanted) { fail Refusal.already_printed }
+  if @chart.labels.in_the_way(wanted).any(label => not dropped.has(label)) { fail Refusal.no_room }
+  if not @chart.exchange(dropped, [wanted]) { panic("the sounding comes from this survey") }
+  was_crowded = @crowded.swap_remove(wanted.line)
+  @history.push((wanted, :printed(dropped, was_crowded)))
+}
+
+// Leaves a crowded spot's labels as they are, and stops asking about it.
+pub fn Draft.keep(edit self, spot: Spot) {
+  match spot.topic {
+    :hidden_by(_) => fail Refusal.still_flagged
+    :referred(_) => fail Refusal.already_referred
+    :crowded_by(_) => for line in spot.lines() { _ = @crowded.swap_remove(line) }
+  }
+
+  @history.push((spot.shallowest(), :kept(spot.lines())))
+}
+
+pub fn Draft.refer(edit self, spot: Spot, note: Str) {
+  if spot.topic is :referred(_) { fail Refusal.already_referred }
+  @referrals.push(Referral { note, lines: spot.lines() })
+  @history.push((spot.shallowest(), :referred))
+}
+
+pub fn Draft.withdraw(edit self, spot: Spot) {
+  :referred(position) = spot.topic else fail Refusal.not_referred
+  @history.push((spot.shallowest(), :withdrew(position, @referrals.remove(position))))
+}
+
+// Takes back the latest decision, and returns the sounding that it was about.
+pub fn Draft.undo(edit self) -> Sounding {
+  (subject, step) = @history.pop() else fail Refusal.nothing_to_undo
+  match step {
+    :printed(dropped, was_crowded) => {
+      if not @chart.exchange([subject], dropped) { panic("these labels were printed before") }
+      if was_crowded { @crowded.add(subject.line) }
+    }
+    :kept(lines) => @crowded.extend(lines)
+    :referred => _ = @referrals.pop()
+    :withdrew(position, referral) => @referrals.insert(position, referral)
+  }
+
+  subject
+}
