@@ -61,6 +61,11 @@ pub fn Draft.spots(self) -> List<Spot> {
   concerns.gather(@concerns())
 }
 
+// Returns none if the spot hasn't been referred.
+pub fn Draft.note_on(self, spot: Spot) -> Str? {
+  if spot.topic is :referred(position) { @referrals[position].note } else { none }
+}
+
 pub fn Draft.is_printed(self, point: Sounding) -> Bool { @chart.labels.nearest(point) == point }
 
 // Returns the labels that a swap would take off: those in the way, or else the nearest.

@@ -1,0 +1,51 @@
+// The two tables that a draft is handed on as. `line` is a line of the survey file.
+import csv
+import ./concerns { Concern }
+import ./draft { Draft }
+import ./meters
+import ./sounding { Sounding, figure }
+
+const sounding_columns: List<Text> = ["line", "x", "y", "depth"]
+
+fn sounding_cells(point: Sounding) -> List<Text> {
+  ["{point.line}", meters.text(point.x), meters.text(point.y), meters.text(point.depth)]
+}
+
+// Has a row for each printed sounding, in the survey's order.
+pub fn selection_table(current: Draft) -> Text {
+  var out = csv.Writer.for_programs(',', line_ending: :lf)
+  out.write_row(sounding_columns + ["label"])
+  for label in current.chart.labels.printed.sorted_by(label => label.line) {
+    out.write_row(sounding_cells(label) + [figure(label.depth)])
+  }
+
+  out.take_text()
+}
+
+const concern_columns: List<Text> = ["concern", "neighbor_line", "neighbor_depth", "shallower_by"]
+
+fn concern_cells(concern: Concern) -> List<Text> {
+  [
+    concern.kind.title,
+    "{concern.neighbor.line}",
+    meters.text(concern.neighbor.depth),
+    meters.text(concern.shallower_by()),
+  ]
+}
+
+// Has a row for each sounding in the queue, in the queue's order.
+pub fn concerns_table(current: Draft) -> Text {
+  // A note is free text, which a spreadsheet mustn't run as a formula.
+  var out = csv.Writer.for_people(',', line_ending: :lf)
+  out.write_row(sounding_columns + concern_columns + ["spot", "status", "note"])
+  for position, spot in current.spots() {
+    note = current.note_on(spot)
+    status = if note is none { "open" } else { "referred" }
+    spot_cells: List<Text> = ["{position + 1}", status, note else ""]
+    for concern in spot.concerns {
+      out.write_row(sounding_cells(concern.sounding) + concern_cells(concern) + spot_cells)
+    }
+  }
+
+  out.take_text()
+}
