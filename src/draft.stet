@@ -1,9 +1,11 @@
 // A chart in progress, and the decisions that the cartographer can make about it.
 import ./chart { Chart }
 import ./concerns { Concern, Referral, Spot, flags, misleads }
+import ./labels { Labels }
 import ./rules { Rules }
 import ./selection { first_selection }
 import ./sounding { Line, Sounding }
+import ./survey { at_line }
 
 // What it takes to undo a decision.
 type Step =
@@ -32,15 +34,51 @@ pub table Refusal  | message: Str {
   nothing_to_undo  | "There's nothing to undo."
 }
 
-pub fn Draft.new(take survey: List<Sounding>, rules: Rules) -> Draft {
-  require survey.size > 0
-  claim result.rules == rules and result.chart.survey.value == survey
+pub fn Draft.new(take soundings: List<Sounding>, rules: Rules) -> Draft {
+  require soundings.size > 0
+  claim result.rules == rules and result.chart.survey.value == soundings
   claim any label in result.chart.labels.printed {
-    every each in survey { label.depth <= each.depth }
+    every each in soundings { label.depth <= each.depth }
   }
 
-  first = first_selection(survey, rules)
-  Draft { rules, crowded: Set.of(first.crowded), chart: Chart.new(survey, first.labels) }
+  first = first_selection(soundings, rules)
+  Draft { rules, crowded: Set.of(first.crowded), chart: Chart.new(soundings, first.labels) }
+}
+
+// What a draft needs besides its survey. It names soundings by their lines, so that editing a saved
+// one can't make up a depth.
+pub data Choices {
+  rules: Rules,
+  printed: List<Line>,
+  crowded: List<Line>,
+  referrals: List<Referral>,
+}
+
+pub fn Draft.choices(self) -> Choices {
+  printed = @chart.labels.printed.map(label => label.line)
+  Choices { rules: @rules, printed, crowded: @crowded.keys().sorted(), referrals: @referrals }
+}
+
+// Returns none if the choices couldn't have been made about these soundings.
+pub fn Draft.resume(take soundings: List<Sounding>, choices: Choices) -> Draft? {
+  claim if result is some(resumed) { resumed.chart.survey.value == soundings }
+
+  Choices { rules, printed, crowded, referrals } = choices
+  referred = referrals.flat_map(referral => referral.lines)
+  if printed.is_empty() or referrals.any(referral => referral.lines.is_empty()) { return none }
+  if not are_distinct_lines(soundings, printed + crowded) { return none }
+  if not are_distinct_lines(soundings, referred) { return none }
+
+  var placed = Labels.new(rules.scale)
+  for line in printed {
+    if not placed.add(try at_line(soundings, line)) { return none }
+  }
+
+  Draft { rules, chart: Chart.new(soundings, placed), crowded: Set.of(crowded), referrals }
+}
+
+fn are_distinct_lines(soundings: [Sounding], lines: [Line]) -> Bool {
+  Set.of(lines).size == lines.size and lines.all(line => at_line(soundings, line) is not none)
 }
 
 pub fn Draft.concerns(self) -> List<Concern> {

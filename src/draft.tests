@@ -72,9 +72,9 @@ test "undo goes back through every state" (points: List<Point>, decisions: List<
 }
 
 // The spec's rule, worked out the slow way.
-fn hidden_lines(survey: [Sounding], printed: [Sounding], tolerance: Int) -> List<Line> {
+fn hidden_lines(soundings: [Sounding], printed: [Sounding], tolerance: Int) -> List<Line> {
   var lines = List<Line>()
-  for point in survey {
+  for point in soundings {
     distances = printed.map(label => (label.x - point.x).pow(2) + (label.y - point.y).pow(2))
     for at, label in printed {
       if distances[at] == distances.min() and label.depth - point.depth > tolerance {
@@ -90,12 +90,36 @@ test "the flags are the spec's after any decisions" (
   points: List<Point>,
   decisions: List<Decision>,
 ) {
-  survey = survey_of(points)
-  var current = Draft.new(survey, Rules {})
+  soundings = survey_of(points)
+  var current = Draft.new(soundings, Rules {})
   for decision in decisions {
     _ = decide(edit current, decision)
     queued = current.spots().flat_map(spot => spot.concerns)
     flagged = queued.filter(each => each.kind is :hidden_shallow).map(each => each.sounding.line)
-    expect flagged.sorted() == hidden_lines(survey, current.chart.labels.printed, 500)
+    expect flagged.sorted() == hidden_lines(soundings, current.chart.labels.printed, 500)
   }
+}
+
+test "a draft resumes from its choices" (points: List<Point>, decisions: List<Decision>) {
+  var current = Draft.new(survey_of(points), Rules {})
+  for decision in decisions { _ = decide(edit current, decision) }
+  expect Draft.resume(survey_of(points), current.choices()) == Draft { ..current, history: [] }
+}
+
+test "choices that overlap, repeat or name no sounding are refused" {
+  soundings = [sounding_at(2, 0, 0, 2), sounding_at(3, 10, 0, 5)]
+  good = Choices { rules: Rules {}, printed: [2], crowded: [3], referrals: [] }
+  expect Draft.resume(soundings, good) is not none
+
+  bad = each(
+    Choices { ..good, printed: [] },
+    Choices { ..good, printed: [2, 3], crowded: [] },
+    Choices { ..good, printed: [4] },
+    Choices { ..good, crowded: [2] },
+    Choices { ..good, referrals: [Referral { note: "", lines: [] }] },
+    Choices { ..good, referrals: [Referral { note: "", lines: [3, 3] }] },
+    Choices { ..good, referrals: [Referral { note: "", lines: [9] }] },
+  )
+
+  expect Draft.resume(soundings, bad) is none
 }

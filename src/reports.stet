@@ -33,17 +33,21 @@ fn concern_cells(concern: Concern) -> List<Text> {
   ]
 }
 
+const spot_columns: List<Text> = ["spot", "status", "note"]
+
+fn spot_cells(position: Size, note: Str?) -> List<Text> {
+  ["{position + 1}", if note is none { "open" } else { "referred" }, note else ""]
+}
+
 // Has a row for each sounding in the queue, in the queue's order.
 pub fn concerns_table(current: Draft) -> Text {
   // A note is free text, which a spreadsheet mustn't run as a formula.
   var out = csv.Writer.for_people(',', line_ending: :lf)
-  out.write_row(sounding_columns + concern_columns + ["spot", "status", "note"])
+  out.write_row(sounding_columns + concern_columns + spot_columns)
   for position, spot in current.spots() {
-    note = current.note_on(spot)
-    status = if note is none { "open" } else { "referred" }
-    spot_cells: List<Text> = ["{position + 1}", status, note else ""]
     for concern in spot.concerns {
-      out.write_row(sounding_cells(concern.sounding) + concern_cells(concern) + spot_cells)
+      cells = sounding_cells(concern.sounding) + concern_cells(concern)
+      out.write_row(cells + spot_cells(position, current.note_on(spot)))
     }
   }
 

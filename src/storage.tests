@@ -1,0 +1,90 @@
+import sim
+import system { FakeDisk, FakeLog }
+import ./rules { Rules }
+import ./survey
+
+const survey_text = "x,y,depth\n0,0,2\n0,90,5\n0,130,9\n"
+
+fn disk_with_folder() -> FakeDisk {
+  var disk = FakeDisk.new()
+  disk.folders["out"] = true
+  disk
+}
+
+with Fs, Disk, FileInfo, FileControl = disk_with_folder(), Log = FakeLog.new()
+
+fn storage() -> Storage { Storage.new("out", survey_text) }
+
+fn first_draft() -> Draft { Draft.new(survey.parse(survey_text), Rules {}) }
+
+fn second_draft() -> Draft {
+  var current = first_draft()
+  current.refer(current.spots()[0], "wreck?")
+  current.swap(current.spots()[0].shallowest())
+  current
+}
+
+fn loaded() -> Choices? {
+  storage().load(survey.parse(survey_text)).map(saved => saved.choices())
+}
+
+test "a saved draft loads again" {
+  expect loaded() is none and not storage().is_complete()
+  storage().save(second_draft())
+  expect loaded() == second_draft().choices() and storage().is_complete()
+  expect io.list_names("out") == ["concerns.csv", "draft.json", "selection.csv"]
+}
+
+test "a draft of another survey is refused" {
+  storage().save(first_draft())
+  changed = survey_text.replace("0,90,5", "0,90,1")
+  expect Storage.new("out", changed).load(survey.parse(changed)) fails Problem.other_survey
+}
+
+test "a damaged draft is refused" {
+  storage().save(first_draft())
+  (good, bad) = each(("[2,4]", "[2,7]"), ("10000", "100000"), ("500", "-1"), ("}}", "}"))
+  io.save("out/draft.json", io.read_text("out/draft.json").replace(good, bad))
+  expect loaded() fails Problem.damaged
+}
+
+test "someone else's tables aren't taken over" {
+  io.save("out/{each(selection_file, concerns_file)}", "mine")
+  expect loaded() fails Problem.other_files
+}
+
+test "a full disk leaves the last save whole" {
+  storage().save(first_draft())
+  Fs.free_bytes = 250
+  expect storage().save(second_draft()) fails io.Error { reason: :full, .. }
+  expect loaded() == first_draft().choices() and storage().is_complete()
+}
+
+fn holds(name: Str, text: Str) -> Bool {
+  Fs.files.get("out/{name}") is some(contents) and contents == text
+}
+
+test "whatever fails, a selection is only ever beside its own concerns and draft" {
+  drafts = [first_draft(), second_draft()]
+  tables = drafts.map(each => (reports.selection_table(each), reports.concerns_table(each)))
+  storage().save(drafts[0])
+
+  always(
+    () => {
+      not Fs.files.has("out/selection.csv")
+        or tables.any(pair => holds(selection_file, pair.0) and holds(concerns_file, pair.1))
+    },
+    () => {
+      simulate(() => sim.with_crashes(() => {
+        storage().save(drafts[1]) catch _ { return }
+        Log.line("saved")
+      }))
+
+      Disk.restart(Sim.below(9))
+    },
+  )
+
+  resumed = drafts.find_where(each => each.choices() == loaded()) else panic("the draft is lost")
+  if storage().is_complete() { expect holds(selection_file, tables[resumed].0) }
+  if not Log.lines.is_empty() { expect resumed == 1 and storage().is_complete() }
+}
