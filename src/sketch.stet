@@ -1,7 +1,7 @@
 // The character map: the part of the chart around one sounding, with north at the top.
 import extra/tui { Color, Frame, Style }
 import ./chart { Chart }
-import ./concerns { Concern, Spot }
+import ./concerns { Concern, Spot, Topic }
 import ./labels { character_height, character_width }
 import ./sounding { Depth, Sounding, figure }
 
@@ -45,8 +45,8 @@ fn Mark.of(concern: Concern) -> Mark {
   if concern.kind is :hidden_shallow { :hidden } else { :crowded }
 }
 
-// The sounding that the cartographer is weighing, and the labels that swapping it in would drop.
-pub data Choice { sounding: Sounding, dropped: List<Sounding> }
+// The sounding that the cartographer is weighing, its spot, and the labels that a swap would drop.
+pub data Choice { sounding: Sounding, topic: Topic? = none, dropped: List<Sounding> = [] }
 
 pub fn draw(edit frame: Frame, chart: Chart, spots: [Spot], choice: Choice, zoom: Zoom) {
   window = Window {
@@ -59,7 +59,7 @@ pub fn draw(edit frame: Frame, chart: Chart, spots: [Spot], choice: Choice, zoom
   }
 
   draw_seabed(edit frame, window, chart.survey.value)
-  draw_marks(edit frame, window, spots)
+  draw_marks(edit frame, window, spots, choice.topic)
   draw_labels(edit frame, window, chart.labels.printed, choice)
 }
 
@@ -82,19 +82,22 @@ fn draw_seabed(edit frame: Frame, window: Window, survey: [Sounding]) {
   }
 }
 
-fn draw_marks(edit frame: Frame, window: Window, spots: [Spot]) {
-  var marks = Map<(Int, Int), Mark>()
+// The marks of the current spot are bright, and are drawn over the dim ones of the others.
+fn draw_marks(edit frame: Frame, window: Window, spots: [Spot], current: Topic?) {
+  var marks = Map<(Int, Int), (Bool, Mark)>()
   for spot in spots {
+    is_current = spot.topic == current
     for concern in spot.concerns {
       cell = window.cell(concern.sounding) else continue
       mark = Mark.of(concern)
-      if marks.get(cell) is some(other) and Int(other) > Int(mark) { continue }
-      marks[cell] = mark
+      edit shown = marks.get_or_insert(cell, (is_current, mark))
+      if (is_current, Int(mark)) > (shown.0, Int(shown.1)) { shown = (is_current, mark) }
     }
   }
 
-  for (column, row), mark in marks {
-    frame.put(column, row, mark.symbol, Style { color: mark.color, bold: true })
+  for (column, row), (is_current, mark) in marks {
+    style = Style { color: mark.color, bold: is_current, dim: not is_current }
+    frame.put(column, row, mark.symbol, style)
   }
 }
 

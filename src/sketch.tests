@@ -5,7 +5,7 @@ import ./samples { Point, seabed_with, sounding_at, survey_of }
 
 fn sketched(current: Draft, center: Sounding, size: (Int, Int), zoom: Zoom) -> Frame {
   var frame = Frame.new(size)
-  draw(edit frame, current.chart, current.spots(), Choice { sounding: center, dropped: [] }, zoom)
+  draw(edit frame, current.chart, current.spots(), Choice { sounding: center }, zoom)
   frame
 }
 

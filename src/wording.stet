@@ -1,0 +1,59 @@
+// The sentences that describe a spot.
+import ./concerns { Concern, Spot }
+import ./draft { Draft }
+import ./meters
+import ./sounding { Sounding, figure, squared_distance }
+
+pub fn figures(printed: [Sounding]) -> Text {
+  printed.map(label => figure(label.depth)).join(" and ")
+}
+
+pub fn title(spot: Spot) -> Str {
+  match spot.topic {
+    :hidden_by(_) => "hidden shallow"
+    :crowded_by(_) => "crowded"
+    :referred(_) => "referred"
+  }
+}
+
+// Says where a point is, as in "40 m northeast of".
+fn way_from(origin: Sounding, point: Sounding) -> Text {
+  (east, north) = (point.x - origin.x, point.y - origin.y)
+  if east == 0 and north == 0 { return "right under" }
+
+  // 5/12 is close to the tangent of 22.5 degrees, which is halfway between two of the eight points.
+  var direction = ""
+  if north.abs() * 12 > east.abs() * 5 {
+    direction.add(if north > 0 { "north" } else { "south" })
+  }
+
+  if east.abs() * 12 > north.abs() * 5 {
+    direction.add(if east > 0 { "east" } else { "west" })
+  }
+
+  distance = F64(squared_distance(origin, point)).sqrt() / 1000.0
+  "{distance.to_fixed(if distance < 10.0 { 1 } else { 0 })} m {direction} of"
+}
+
+// Says what's wrong with a sounding.
+pub fn explanation(current: Draft, concern: Concern) -> Text {
+  (point, neighbor) = (concern.sounding, concern.neighbor)
+  depth = "{meters.text(point.depth)} m"
+  if point == neighbor { return "{depth} is now printed." }
+
+  place = "{depth} lies {way_from(neighbor, point)} the printed {figure(neighbor.depth)}"
+  in_the_way = current.chart.labels.in_the_way(point)
+  match concern.kind {
+    :hidden_shallow => "{place}, and is {meters.text(concern.shallower_by())} m shallower."
+    :crowded if in_the_way.is_empty() => "{place}. Its label now has room."
+    :crowded => "{place}. Its label collides with {figures(in_the_way)}."
+    :cleared => "{place}, and is no longer flagged."
+  }
+}
+
+test "a point is placed by the nearest of eight directions" {
+  origin = Sounding { line: 2, x: 0, y: 0, depth: 0 }
+  expect way_from(origin, origin) == "right under"
+  expect way_from(origin, Sounding { ..origin, x: 30_000, y: 40_000 }) == "50 m northeast of"
+  expect way_from(origin, Sounding { ..origin, x: -2400, y: -700 }) == "2.5 m west of"
+}
