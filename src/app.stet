@@ -1,8 +1,13 @@
 // Where the cartographer is in the queue, and what she can do there. This knows nothing about the
 // screen or the disk.
 import ./concerns { Concern, Spot }
-import ./draft { Draft }
+import ./draft { Draft, Refusal }
 import ./sketch { Zoom }
+import ./sounding { Sounding, figure }
+import ./wording
+
+// What came of the last key.
+pub type Notice = done(Text) | refused(Text)
 
 // The state is copied for every key, so the parts that grow with the survey are Frozen.
 pub type App {
@@ -12,6 +17,9 @@ pub type App {
   pub readonly position: Size = 0,
   pub readonly row: Size = 0,
   pub readonly zoom: Zoom = 2,
+  pub readonly notice: Notice? = none,
+  // The note for a referral, while it's being typed.
+  pub note: Text? = none,
 }
 
 pub fn App.new(take current: Draft) -> App {
@@ -26,6 +34,7 @@ pub fn App.chosen(self) -> Concern? { (try @spot()).concerns[@row] }
 pub fn App.move(edit self, steps: Int) {
   if @spots.is_empty() { return }
   (@position, @row) = ((@position + steps).floor_mod(@spots.size), 0)
+  @notice = none
 }
 
 pub fn App.choose(edit self, row: Size) {
@@ -38,4 +47,85 @@ pub fn App.zoom_in(edit self) {
 
 pub fn App.zoom_out(edit self) {
   if Zoom.of(@zoom / 2) is some(wider) { @zoom = wider }
+}
+
+pub type Decision = add | swap | keep | refer(note: Text) | withdraw
+
+// Decides about the chosen sounding or its spot. The next spot then takes that place in the queue.
+pub fn App.decide(edit self, decision: Decision) {
+  spot = copy (@spot() else return)
+  wanted = spot.concerns[@row].sounding
+  outcome = @draft.edit_value(
+    current => apply(edit current, decision, spot, wanted)
+  ) catch refusal {
+    @notice = :refused(refusal.message)
+    return
+  }
+
+  @refresh(outcome)
+}
+
+// Returns a sentence that says what was done.
+fn apply(edit current: Draft, decision: Decision, spot: Spot, wanted: Sounding) -> Text {
+  soundings = spot.concerns.size.with_noun("sounding", "soundings")
+  match decision {
+    :add => {
+      current.add(wanted)
+      "Added {figure(wanted.depth)}."
+    }
+    :swap => {
+      dropped = current.swapped_for(wanted)
+      current.swap(wanted)
+      "Swapped {figure(wanted.depth)} in for {wording.figures(dropped)}."
+    }
+    :keep => {
+      current.keep(spot)
+      "Kept the labels, and left out {soundings}."
+    }
+    :refer(note) => {
+      current.refer(spot, note)
+      "Referred {soundings}."
+    }
+    :withdraw => {
+      current.withdraw(spot)
+      "Withdrew the referral of {soundings}."
+    }
+  }
+}
+
+// Asks for a note, unless the spot can't be referred anyway.
+pub fn App.begin_referral(edit self) {
+  spot = @spot() else return
+  if spot.topic is :referred(_) {
+    @notice = :refused(Refusal.already_referred.message)
+  } else {
+    @note = ""
+  }
+}
+
+pub fn App.finish_referral(edit self) {
+  if @note.take() is some(note) { @decide(:refer(note.trim())) }
+}
+
+// Takes back the latest decision, and goes back to where it was made.
+pub fn App.undo(edit self) {
+  subject = @draft.edit_value(current => current.undo()) catch refusal {
+    @notice = :refused(refusal.message)
+    return
+  }
+
+  @refresh("Undid the decision about {figure(subject.depth)}.")
+  for position, spot in @spots.value {
+    if spot.concerns.find_where(concern => concern.sounding == subject) is some(row) {
+      (@position, @row) = (position, row)
+    }
+  }
+}
+
+// Builds the queue again after the draft has changed.
+fn App.refresh(edit self, take outcome: Text) {
+  @spots = Frozen.of(@draft.spots())
+  if @position >= @spots.size { @position = 0 }
+  @row = 0
+  @notice = :done(outcome)
 }

@@ -99,10 +99,8 @@ pub fn Draft.spots(self) -> List<Spot> {
   concerns.gather(@concerns())
 }
 
-// Returns none if the spot hasn't been referred.
-pub fn Draft.note_on(self, spot: Spot) -> Str? {
-  if spot.topic is :referred(position) { @referrals[position].note } else { none }
-}
+// Returns none if the sounding hasn't been referred.
+pub fn Draft.note_on(self, concern: Concern) -> Str? { @referrals[try concern.referral].note }
 
 pub fn Draft.is_printed(self, point: Sounding) -> Bool { @chart.labels.nearest(point) == point }
 

@@ -47,7 +47,7 @@ pub fn concerns_table(current: Draft) -> Text {
   for position, spot in current.spots() {
     for concern in spot.concerns {
       cells = sounding_cells(concern.sounding) + concern_cells(concern)
-      out.write_row(cells + spot_cells(position, current.note_on(spot)))
+      out.write_row(cells + spot_cells(position, current.note_on(concern)))
     }
   }
 

@@ -19,11 +19,28 @@ pub fn show(edit app: App) {
 
   legend(app)
   ui.column(height: :fixed(4), padding: (1, 0), () => question(app))
-  key_line([("←→", "spot"), ("↑↓", "sounding"), ("+-", "zoom"), ("q", "quit")])
+  key_line(decision_keys(app))
+  key_line([("←→", "spot"), ("↑↓", "sounding"), ("+-", "zoom"), ("u", "undo"), ("q", "quit")])
   handle_keys(edit app)
+  referral_dialog(edit app)
+}
+
+fn decision_keys(app: App) -> List<(Str, Str)> {
+  spot = app.spot() else return []
+  match spot.topic {
+    :hidden_by(_) => [("s", "swap"), ("a", "add"), ("r", "refer")]
+    :crowded_by(_) => [("s", "swap"), ("a", "add"), ("r", "refer"), ("k", "keep as it is")]
+    :referred(_) => [("s", "swap"), ("a", "add"), ("x", "withdraw the referral")]
+  }
 }
 
 fn handle_keys(edit app: App) {
+  if ui.is_pressed(:char('s')) { app.decide(:swap) }
+  if ui.is_pressed(:char('a')) { app.decide(:add) }
+  if ui.is_pressed(:char('r')) { app.begin_referral() }
+  if ui.is_pressed(:char('k')) { app.decide(:keep) }
+  if ui.is_pressed(:char('x')) { app.decide(:withdraw) }
+  if ui.is_pressed(:char('u')) { app.undo() }
   if ui.is_pressed(:right) or ui.is_pressed(:char('n')) { app.move(1) }
   if ui.is_pressed(:left) or ui.is_pressed(:char('p')) { app.move(-1) }
   if ui.is_pressed(:char('+')) or ui.is_pressed(:char('=')) { app.zoom_in() }
@@ -113,10 +130,32 @@ fn legend(app: App) {
 }
 
 fn question(app: App) {
-  concern = app.chosen() else return ui.text("Nothing is left to ask about.")
-  point = concern.sounding
-  ui.text(wording.explanation(app.draft.value, concern), style: Style { bold: true })
-  ui.label("Line {point.line}, at x {meters.text(point.x)}, y {meters.text(point.y)}", style: muted)
+  if app.chosen() is some(concern) {
+    ui.label(wording.explanation(app.draft.value, concern), style: Style { bold: true })
+    ui.label(wording.offer(app.draft.value, concern.sounding))
+    ui.label(wording.source(app.draft.value, concern), style: muted)
+  } else {
+    ui.label("Nothing is left to ask about.", style: Style { bold: true })
+  }
+
+  match app.notice {
+    some(:done(text)) => ui.label(text, style: Style { color: :green })
+    some(:refused(text)) => ui.label(text, style: Style { color: :red, bold: true })
+    none => {}
+  }
+}
+
+fn referral_dialog(edit app: App) {
+  if app.note is none { return }
+  ui.dialog("refer", "Refer this spot", () => {
+    if edit app.note is some(note)
+        and ui.text_input("note", edit note, placeholder: "Why? (optional)") {
+      app.finish_referral()
+    }
+
+    if ui.is_pressed(:escape) { app.note = none }
+    key_line([("Enter", "refer"), ("Esc", "cancel")])
+  })
 }
 
 fn key_line(keys: [(Str, Str)]) {

@@ -67,3 +67,67 @@ test "a screen of any size can be drawn" (columns: u8, rows: u8) {
   var app = bay(), session = ui.Session.new((Int(columns), Int(rows)))
   _ = render(edit session, edit app)
 }
+
+test "a adds the chosen sounding, and the next spot comes up" {
+  expect screen_after("").contains("Add prints 5.0 too. Swap drops 9.0.")
+  screen = screen_after("a")
+  expect screen.contains("Added 5.0.") and screen.contains("4 of 7 printed")
+  expect screen.contains("Spot 1 of 2: hidden shallow") and screen.contains("6.25 m lies")
+}
+
+test "s swaps in the chosen sounding, which needn't be the shallowest" {
+  screen = screen_after(down + "s")
+  expect screen.contains("Swapped 6.2 in for 9.0.") and screen.contains("3 of 7 printed")
+  expect screen.contains("5 m lies 36 m southwest of the printed 6.2")
+}
+
+test "a swap that loses a shallower depth comes with a warning, and then a flag" {
+  expect screen_after("n")
+    .contains("No room to add it. Swap drops 1.0, and loses a shallower depth.")
+  expect screen_after("ns")
+    .contains("1 m lies 45 m west of the printed 1.8, and is 0.8 m shallower.")
+}
+
+test "a refusal says why, and changes nothing" {
+  (keys, reason) = each(
+    ("na", "would overlap"),
+    ("k", "can't be dismissed"),
+    ("x", "hasn't been referred"),
+    ("u", "nothing to undo"),
+  )
+
+  var app = bay()
+  expect press(edit app, keys).contains(reason) and app.draft == bay().draft
+}
+
+test "k settles a crowded spot" {
+  expect screen_after("nk").contains("Spot 1 of 1: hidden shallow")
+}
+
+test "r refers a spot with a note, whose letters aren't taken as commands" {
+  expect screen_after("rask a quay\r").contains("1 open, 1 referred  3 of 7 printed")
+  screen = screen_after("rask a quay\rn")
+  expect screen.contains("Spot 2 of 2: referred") and screen.contains("Note: ask a quay")
+  expect screen_after("r\rnr").contains("already been referred")
+  expect screen_after("r\rnx").contains("2 open, 0 referred")
+  expect screen_after("roops\x1b") == screen_after("")
+}
+
+test "u goes back to the sounding that was decided" {
+  var app = bay()
+  screen = press(edit app, down + "snu")
+  expect screen.contains("Undid the decision about 6.2.") and screen.contains("6.25 m lies")
+  expect app.draft == bay().draft
+}
+
+test "whatever is pressed, the queue is the draft's and the choice is in it" (choices: List<u8>) {
+  var app = bay(), session = ui.Session.new((80, 24))
+  _ = render(edit session, edit app)
+  for choice in choices.first_items(60) {
+    events = session.active_events()
+    session.send_event(events[choice % events.size])
+    _ = render(edit session, edit app)
+    expect app.spots.value == app.draft.spots()
+    expect app.spots.is_empty() or app.chosen() is not none
+  }
+}

@@ -51,6 +51,25 @@ pub fn explanation(current: Draft, concern: Concern) -> Text {
   }
 }
 
+// Says where to find a sounding, and why it was referred.
+pub fn source(current: Draft, concern: Concern) -> Text {
+  point = concern.sounding
+  place = "Line {point.line}, at x {meters.text(point.x)}, y {meters.text(point.y)}"
+  note = current.note_on(concern) else ""
+  if note.is_empty() { place } else { "{place}. Note: {note}" }
+}
+
+// Says what adding or swapping in a sounding would do.
+pub fn offer(current: Draft, wanted: Sounding) -> Text {
+  if current.is_printed(wanted) { return "" }
+  dropped = current.swapped_for(wanted)
+  has_room = current.chart.labels.in_the_way(wanted).is_empty()
+  adding = if has_room { "Add prints {figure(wanted.depth)} too." } else { "No room to add it." }
+  loses_shoal = dropped.any(label => label.depth < wanted.depth)
+  warning = if loses_shoal { ", and loses a shallower depth" } else { "" }
+  "{adding} Swap drops {figures(dropped)}{warning}."
+}
+
 test "a point is placed by the nearest of eight directions" {
   origin = Sounding { line: 2, x: 0, y: 0, depth: 0 }
   expect way_from(origin, origin) == "right under"
