@@ -9,6 +9,9 @@ import ./wording
 // What came of the last key.
 pub type Notice = done(Text) | refused(Text)
 
+// `unwritten` means that the tables aren't in the folder yet, though no decision is at risk.
+pub type Saving = saved | unwritten | changed
+
 // The state is copied for every key, so the parts that grow with the survey are Frozen.
 pub type App {
   pub readonly draft: Frozen<Draft>,
@@ -20,10 +23,12 @@ pub type App {
   pub readonly notice: Notice? = none,
   // The note for a referral, while it's being typed.
   pub note: Text? = none,
+  pub readonly saving: Saving,
+  pub is_asking_to_save: Bool = false,
 }
 
-pub fn App.new(take current: Draft) -> App {
-  App { spots: Frozen.of(current.spots()), draft: Frozen.of(current) }
+pub fn App.new(take current: Draft, saving: Saving = :unwritten) -> App {
+  App { spots: Frozen.of(current.spots()), draft: Frozen.of(current), saving }
 }
 
 // These return none if the queue is empty.
@@ -128,4 +133,17 @@ fn App.refresh(edit self, take outcome: Text) {
   if @position >= @spots.size { @position = 0 }
   @row = 0
   @notice = :done(outcome)
+  @saving = :changed
+}
+
+pub fn App.mark_saved(edit self) {
+  @saving = :saved
+  remaining = @spots.sum(spot => spot.concerns.size).with_noun("concern", "concerns")
+  @notice = :done("Saved the selection, with {remaining} remaining.")
+}
+
+pub fn App.mark_not_saved(edit self, reason: Str) {
+  // A save that stopped partway may have taken the last one's selection away.
+  if @saving is :saved { @saving = :unwritten }
+  @notice = :refused("Not saved: {reason}")
 }

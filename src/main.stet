@@ -1,4 +1,4 @@
-// soundings SURVEY
+// soundings SURVEY FOLDER
 //
 // Thins a depth survey into the numbers of a chart, and asks about what it couldn't settle.
 import cli
@@ -11,21 +11,27 @@ import ./draft { Draft }
 import ./labels { Scale }
 import ./meters { Meters }
 import ./rules { Rules, Spacing }
+import ./sounding { Sounding }
+import ./storage { Storage }
 import ./survey
 import ./view
 
 type ToleranceInMeters = Meters where 0 <= it <= 12_000
 
 // Thins SURVEY, a CSV file with the columns x, y and depth in meters, into the numbers of a chart.
+// The draft is saved in FOLDER, and if one is already there, the work carries on from it.
 data Options {
   survey: cli.File,
-  scale: Scale?,                  // draw the chart at 1:N (default 10000)
-  tolerance: ToleranceInMeters?,  // flag an omitted point that's this much shallower (default 0.5)
-  spacing: Spacing?,              // keep printed depths this far apart on paper (default 12)
+  folder: cli.File,
+  scale: Scale?,  // draw the chart at 1:N (default 10000)
+  // flag an omitted point that's shallower by more than this (default 0.5)
+  tolerance: ToleranceInMeters?,
+  spacing: Spacing?,  // keep printed depths this far apart on paper (default 12)
 }
 
 Options is cli.Cli {
   survey as "SURVEY"
+  folder as "FOLDER"
   scale as "--scale N"
   tolerance as "--tolerance METERS"
   spacing as "--spacing MM"
@@ -46,10 +52,10 @@ type Failure { message: LogLine }
 const time_to_stop = 5s
 
 // Takes over the terminal, runs the view until it ends, and then puts the terminal back.
-fn run_on_screen(edit app: App) -> ui.Ending {
+fn run_on_screen(edit app: App, folder: Storage) -> ui.Ending {
   (ending, received) = terminal.full_screen(time_to_stop, screen => with ScreenIo = screen.io() {
     ui.run(edit app, ui.Options { uses_alt: false }, (edit next, edit provider) => {
-      with ui.View = edit provider { view.show(edit next) }
+      with ui.View = edit provider { view.show(edit next, folder) }
     })
   }) catch e {
     fail Failure { message: "can't use the terminal: {e}" }
@@ -60,19 +66,62 @@ fn run_on_screen(edit app: App) -> ui.Ending {
   ending
 }
 
-fn run(options: Options) -> ui.Ending {
+// Returns the soundings, and the storage that's tied to them.
+fn read_survey(options: Options) -> (List<Sounding>, Storage) {
   text = io.read_text(options.survey.path()) catch e {
     fail Failure { message: "can't read the survey: {e}" }
   }
 
   soundings = survey.parse(text) catch e { fail Failure { message: "can't use the survey: {e}" } }
-  var app = App.new(Draft.new(soundings, options.applied_to(Rules {})))
-  run_on_screen(edit app)
+  (soundings, Storage.new(options.folder.path(), text))
+}
+
+// Keeps a second run from saving over this one's decisions.
+fn lock(folder: Path) -> io.Lock {
+  io.make_folders(folder)
+  io.lock("{folder}/", 0s) catch io.Error { reason: :busy, .. } {
+    fail Failure { message: "that draft is already open in another run" }
+  }
+}
+
+fn resume_or_begin(take soundings: List<Sounding>, folder: Storage, options: Options) -> App {
+  saved =
+    folder.load(soundings) else return App.new(Draft.new(soundings, options.applied_to(Rules {})))
+
+  rules = saved.rules
+  if options.applied_to(rules) != rules {
+    tolerance = Meters.units(rules.tolerance)
+    used: LogLine = "--scale {rules.scale} --tolerance {tolerance} --spacing {rules.spacing}"
+    fail Failure { message: "that draft was made with {used}. To change those, use a new folder" }
+  }
+
+  App.new(saved, if folder.is_complete() { :saved } else { :unwritten })
+}
+
+fn run(options: Options) -> ui.Ending {
+  (soundings, folder) = read_survey(options)
+  _lock = lock(folder.folder)
+  var app = resume_or_begin(soundings, folder, options)
+  ending = run_on_screen(edit app, folder)
+
+  // She wasn't asked, and a closed window shouldn't cost her the day's decisions.
+  if ending is :interrupted and app.saving is :changed {
+    folder.save(app.draft.value) catch e { fail Failure { message: "can't save the draft: {e}" } }
+  }
+
+  ending
 }
 
 fn main() -> u8 {
   options = cli.read<Options>("soundings") catch e { return cli.report(e) }
-  ending = run(options) catch failure { return io.report(1, "soundings: {failure.message}") }
+  ending = run(options) catch e {
+    return match e {
+      Failure(failure) => io.report(1, "soundings: {failure.message}")
+      storage.Problem(problem) => io.report(1, "soundings: can't use the folder: {problem}")
+      io.Error(reason) => io.report(1, "soundings: can't use the folder: {reason}")
+    }
+  }
+
   match ending {
     :quit => 0
     :interrupted => 130  // as a shell reports Ctrl-C

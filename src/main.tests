@@ -1,6 +1,8 @@
 // These tests run the real main on a simulated machine, with a terminal.
 import extra/tui
-import server/scenarios { HostProcess, becomes_true, run_command, start_command, write_file }
+import server/scenarios {
+  HostProcess, becomes_true, read_file, run_command, start_command, write_file,
+}
 
 // At the usual scale, the 5 is omitted, and is nearest to the 9.
 const slope = "x,y,depth\n0,0,2\n0,90,5\n0,130,9\n"
@@ -34,8 +36,8 @@ test "the options set the rules" with scenarios {
       ("--spacing 20", "0 open, 0 referred  1 of 3 printed"),
     )
 
-    program = start("survey.csv {options}", expected)
-    program.type_text("q")
+    program = start("survey.csv out {options}", expected)
+    program.type_text("qd")
     expect program.wait_for_exit(5s) == 0
   })
 }
@@ -43,7 +45,7 @@ test "the options set the rules" with scenarios {
 test "an option that's out of range is refused" with scenarios {
   with_survey(() => {
     option = each("--scale 0", "--tolerance=-1", "--spacing 0")
-    expect run_command("survey.csv {option}").exit_code == 2
+    expect run_command("survey.csv out {option}").exit_code == 2
   })
 }
 
@@ -56,7 +58,71 @@ test "it says what's wrong with a survey, or that there's no terminal" with scen
       ("survey.csv", "can't use the terminal"),
     )
 
-    ran = run_command(file)
+    ran = run_command("{file} out")
     expect ran.exit_code == 1 and ran.stderr.contains(expected)
+  })
+}
+
+// Starts a draft, refers its one spot, and waits for that to show.
+fn with_referral(options: Str) -> HostProcess {
+  program = start("survey.csv out {options}", "1 open")
+  program.type_text("rwreck?\r")
+  expect becomes_true(5s, () => screen(program).contains("0 open, 1 referred"))
+  program
+}
+
+test "a draft is saved, and carries on under its own rules" with scenarios {
+  with_survey(() => {
+    first = with_referral("--tolerance 1.25")
+    first.type_text("qy")
+    expect first.wait_for_exit(5s) == 0
+    expect read_file("out/selection.csv") == "line,x,y,depth,label\n2,0,0,2,2.0\n4,0,130,9,9.0\n"
+    expect read_file("out/concerns.csv") is some(listed)
+      and listed.lines()[1..] == ["3,0,90,5,hidden shallow,4,9,4,1,referred,wreck?"]
+
+    refused = run_command("survey.csv out --tolerance 2")
+    expect refused.exit_code == 1 and refused.stderr.contains("--tolerance 1.25")
+
+    second = start("survey.csv out", "Note: wreck?")
+    expect screen(second).contains("tolerance 1.25 m")
+    second.type_text("q")
+    expect second.wait_for_exit(5s) == 0
+  })
+}
+
+test "decisions are saved after Ctrl-C or a signal" with scenarios {
+  with_survey(() => {
+    program = with_referral("")
+    match each(0..3) {
+      0 => program.type_text("\x03")
+      1 => program.signal(:term)
+      else => program.signal(:hup)
+    }
+
+    expect program.wait_for_exit(10s) is some(code) and code != 0
+    expect read_file("out/concerns.csv") is some(listed) and listed.contains("wreck?")
+  })
+}
+
+test "a second run can't open a draft that's in use" with scenarios {
+  with_survey(() => {
+    first = with_referral("")
+    second = run_command("survey.csv out")
+    expect second.exit_code == 1 and second.stderr.contains("already open")
+    first.type_text("qy")
+    expect first.wait_for_exit(5s) == 0
+  })
+}
+
+test "a save that was cut short is offered again" with scenarios {
+  with_survey(() => {
+    first = with_referral("")
+    first.type_text("qy")
+    expect first.wait_for_exit(5s) == 0
+    scenarios.remove_file("out/selection.csv")
+
+    second = start("survey.csv out", "not saved")
+    second.type_text("qy")
+    expect second.wait_for_exit(5s) == 0 and read_file("out/selection.csv") is not none
   })
 }

@@ -5,12 +5,13 @@ import ./app { App }
 import ./concerns { Concern }
 import ./meters { Meters }
 import ./sketch { Choice, Mark }
+import ./storage { Storage }
 import ./wording
 
 const muted = Style { dim: true }
 
 // This runs again after every key, so the state changes only inside a handler.
-pub fn show(edit app: App) {
+pub fn show(edit app: App, folder: Storage) {
   header(app)
   ui.row(height: :fill, () => {
     map_panel(app)
@@ -19,11 +20,26 @@ pub fn show(edit app: App) {
 
   legend(app)
   ui.column(height: :fixed(4), padding: (1, 0), () => question(app))
-  key_line(decision_keys(app))
-  key_line([("←→", "spot"), ("↑↓", "sounding"), ("+-", "zoom"), ("u", "undo"), ("q", "quit")])
-  handle_keys(edit app)
+  ui.row(() => {
+    key_line(decision_keys(app))
+    ui.spacer()
+    ui.label(if app.saving is :saved { "saved " } else { "not saved " }, style: muted)
+  })
+
+  key_line(general_keys)
+  handle_keys(edit app, folder)
   referral_dialog(edit app)
+  quit_dialog(edit app, folder)
 }
+
+const general_keys: [(Str, Str)] = [
+  ("←→", "spot"),
+  ("↑↓", "sounding"),
+  ("+-", "zoom"),
+  ("u", "undo"),
+  ("w", "save"),
+  ("q", "quit"),
+]
 
 fn decision_keys(app: App) -> List<(Str, Str)> {
   spot = app.spot() else return []
@@ -34,7 +50,7 @@ fn decision_keys(app: App) -> List<(Str, Str)> {
   }
 }
 
-fn handle_keys(edit app: App) {
+fn handle_keys(edit app: App, folder: Storage) {
   if ui.is_pressed(:char('s')) { app.decide(:swap) }
   if ui.is_pressed(:char('a')) { app.decide(:add) }
   if ui.is_pressed(:char('r')) { app.begin_referral() }
@@ -45,7 +61,15 @@ fn handle_keys(edit app: App) {
   if ui.is_pressed(:left) or ui.is_pressed(:char('p')) { app.move(-1) }
   if ui.is_pressed(:char('+')) or ui.is_pressed(:char('=')) { app.zoom_in() }
   if ui.is_pressed(:char('-')) { app.zoom_out() }
-  if ui.is_pressed(:char('q')) { ui.quit() }
+  if ui.is_pressed(:char('w')) { save(edit app, folder) }
+  if ui.is_pressed(:char('q')) {
+    if app.saving is :saved { ui.quit() } else { app.is_asking_to_save = true }
+  }
+}
+
+fn save(edit app: App, folder: Storage) {
+  folder.save(app.draft.value) catch e { return app.mark_not_saved("{e.reason}") }
+  app.mark_saved()
 }
 
 fn header(app: App) {
@@ -155,6 +179,22 @@ fn referral_dialog(edit app: App) {
 
     if ui.is_pressed(:escape) { app.note = none }
     key_line([("Enter", "refer"), ("Esc", "cancel")])
+  })
+}
+
+fn quit_dialog(edit app: App, folder: Storage) {
+  if not app.is_asking_to_save { return }
+  ui.dialog("quit", "Save the draft before quitting?", () => {
+    if ui.is_pressed(:char('y')) {
+      save(edit app, folder)
+      app.is_asking_to_save = false
+      if app.saving is :saved { ui.quit() }
+    }
+
+    // Not n, which is also the key for the next spot, and so is pressed without looking.
+    if ui.is_pressed(:char('d')) { ui.quit() }
+    if ui.is_pressed(:escape) { app.is_asking_to_save = false }
+    key_line([("y", "save"), ("d", "don't save"), ("Esc", "go back")])
   })
 }
 

@@ -1,7 +1,11 @@
 // A Session runs the view with no terminal.
+import io
+import system { FakeDisk }
 import ./draft { Draft }
 import ./rules { Rules }
 import ./samples { sounding_at }
+
+with Fs, Disk, FileInfo, FileControl = FakeDisk.new()
 
 const right = "\x1b[C"
 const left = "\x1b[D"
@@ -23,7 +27,8 @@ fn bay() -> App {
 }
 
 fn render(edit session: ui.Session, edit app: App) -> Text {
-  session.render((edit provider) => with ui.View = edit provider { show(edit app) }).text()
+  folder = Storage.new(".", "")
+  session.render((edit provider) => with ui.View = edit provider { show(edit app, folder) }).text()
 }
 
 // Types the keys, and returns the text on the screen.
@@ -130,4 +135,30 @@ test "whatever is pressed, the queue is the draft's and the choice is in it" (ch
     expect app.spots.value == app.draft.spots()
     expect app.spots.is_empty() or app.chosen() is not none
   }
+}
+
+fn quits_after(keys: Str) -> Bool {
+  var app = bay(), session = ui.Session.new((80, 24))
+  session.send_keys(keys, uses_alt: false)
+  _ = render(edit session, edit app)
+  session.has_quit()
+}
+
+test "q asks first, unless everything is saved" {
+  expect not quits_after(each("q", "qn", "q\x1bd", "waq"))
+  expect quits_after("wq")
+}
+
+test "y saves before it quits, and d doesn't" {
+  expect quits_after("aqd") and not io.exists("selection.csv")
+  expect quits_after("aqy") and io.read_text("selection.csv").contains("3,0,90,5,5.0")
+}
+
+test "w says how much remains" {
+  expect screen_after("w").contains("Saved the selection, with 3 concerns remaining.")
+}
+
+test "a save that fails says so, and doesn't quit" {
+  Fs.free_bytes = 0
+  expect screen_after(each("aw", "aqy")).contains("Not saved: ") and not quits_after("aqy")
 }
