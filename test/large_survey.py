@@ -1,0 +1,118 @@
+#!/usr/bin/env python3
+"""Works on a million soundings in the built program, on a pseudo-terminal, and then checks the
+saved tables against the spec's three promises, with none of the program's own code."""
+import csv
+import fcntl
+import os
+import pty
+import select
+import signal
+import struct
+import subprocess
+import sys
+import termios
+import time
+from collections import defaultdict
+from decimal import Decimal
+from pathlib import Path
+
+SIDE = 1000
+TOLERANCE = 500
+CHARACTER = (15_000, 30_000)  # in millimeters of sea, at the usual scale
+SQUARE = 200_000  # more than any sounding's distance from a label, which is asserted below
+
+
+class Run:
+    def __init__(self):
+        self.keyboard, terminal = pty.openpty()
+        fcntl.ioctl(terminal, termios.TIOCSWINSZ, struct.pack("4H", 24, 80, 0, 0))
+        command = [os.environ["PROGRAM"], "survey.csv", "out"]
+        self.program = subprocess.Popen(command, stdin=terminal, stdout=terminal)
+        os.close(terminal)
+
+    def press(self, keys, expected):
+        """Ctrl-L follows the keys, so that the whole screen is sent and not just its changes."""
+        started, output = time.monotonic(), b""
+        if keys:
+            os.write(self.keyboard, keys + b"\x0c")
+        while expected not in output:
+            if not select.select([self.keyboard], [], [], 120)[0]:
+                self.program.kill()
+                sys.exit(f"it didn't show {expected} after {keys}: {output[-3000:]}")
+            output += os.read(self.keyboard, 65536)
+        print(f"{keys}: {time.monotonic() - started:.2f} s")
+
+    def wait(self):
+        try:
+            while os.read(self.keyboard, 65536):
+                pass
+        except OSError:
+            pass  # On Linux, this is how a read says that the program has closed the terminal.
+        return self.program.wait()
+
+
+def rows(name):
+    with open(name) as file:
+        yield from csv.DictReader(file)
+
+
+def millimeters(text):
+    return int(Decimal(text) * 1000)
+
+
+def point(row):
+    return tuple(millimeters(row[column]) for column in ("x", "y", "depth"))
+
+
+def check_tables():
+    survey = {line: point(row) for line, row in enumerate(rows("survey.csv"), 2)}
+    nearby = defaultdict(list)
+    for row in rows("out/selection.csv"):
+        x, y, depth = point(row)
+        assert survey[int(row["line"])] == (x, y, depth), row
+        assert depth - 1000 < millimeters(row["label"]) <= depth, row
+        size = len(row["label"])
+        for other_x, other_y, _, other_size in nearby[x // SQUARE, y // SQUARE]:
+            is_beside = 2 * abs(x - other_x) > (size + other_size) * CHARACTER[0]
+            assert is_beside or abs(y - other_y) >= CHARACTER[1], row
+        for east in (-1, 0, 1):
+            for north in (-1, 0, 1):
+                nearby[x // SQUARE + east, y // SQUARE + north].append((x, y, depth, size))
+
+    hidden = set()
+    for line, (x, y, depth) in survey.items():
+        labels = nearby[x // SQUARE, y // SQUARE]
+        squared, height = min(((x - a) ** 2 + (y - b) ** 2, -d) for a, b, d, _ in labels)
+        assert squared < SQUARE**2
+        if -height - depth > TOLERANCE:
+            hidden.add(line)
+
+    listed = list(rows("out/concerns.csv"))
+    assert hidden
+    assert hidden == {int(row["line"]) for row in listed if row["concern"] == "hidden shallow"}
+    assert {row["note"] for row in listed if row["status"] == "referred"} == {"wreck?"}
+
+
+with open("survey.csv", "w") as file:
+    maker = Path(__file__).resolve().parent.parent / "samples" / "make_survey.py"
+    subprocess.run([sys.executable, maker, str(SIDE), str(SIDE), "6"], stdout=file, check=True)
+
+run = Run()
+run.press(b"", b"Spot 1 of")
+run.press(b"n", b"Spot 2 of")
+run.press(b"s", b"Swapped")
+run.press(b"u", b"Undid")
+run.press(b"sasasrwreck?\r", b"Referred")
+run.press(b"w", b"Saved")
+os.write(run.keyboard, b"q")
+assert run.wait() == 0
+
+# A decision in a resumed draft is kept though the program is stopped.
+saved = Path("out/selection.csv").read_text()
+run = Run()
+run.press(b"", b"Spot 1 of")
+run.press(b"s", b"Swapped")
+run.program.terminate()
+assert run.wait() == -signal.SIGTERM
+assert Path("out/selection.csv").read_text() != saved
+check_tables()
