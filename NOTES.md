@@ -12,3 +12,18 @@
 4. Selected labels never overlap.
 5. The shallowest point of the survey is always in the first selection.
 6. A saved selection always comes with its own list of concerns, and my decisions are there when I come back.
+
+## Other rules
+- Depths are rounded down to tenths of a meter above 21 m, to halves above 31 m, and to whole meters below that. A drying height is printed with a minus sign.
+- Positions and depths are kept to the millimeter, and further places are rounded down.
+- One bad row refuses the whole survey, as does a depth outside -9,000 to 12,000 m. Other columns are ignored.
+- A character is 1.5 by 3 mm on paper. A label is centered on its sounding, and labels side by side stay a character apart.
+- The top of a shoal is proposed even within the spacing. It's the shallowest sounding in a block 4.5 mm square on paper, and more than the tolerance above another there. So a survey that's sparser than that has few crowded spots.
+- A spot is all the open soundings of one kind that share a nearest label. The worst hidden shallows come first, then crowded spots, and then referrals.
+- A sounding that's both crowded and hidden is shown as hidden.
+- A swap may drop a shallower depth, after a warning. That depth is then flagged like any other omitted point.
+- A referral covers its whole spot, and stays listed until it's withdrawn. If later edits settle one of its soundings, that's listed as `cleared`.
+- Undo goes back only to the start of this run.
+- Quitting asks whether to save. Ctrl-C, a signal or a closed terminal saves any new decisions without asking.
+- A draft keeps its options and its survey. Other options, a changed survey file, a damaged draft.json, a second run, or tables in the folder with no draft are refused with exit code 1.
+- A save replaces both tables, so edits made to them by hand are lost. One that's cut short may leave no selection.csv until the next save.
