@@ -14,7 +14,7 @@
 6. A saved selection always comes with its own list of concerns, and my decisions are there when I come back.
 
 ## Other rules
-- Depths are rounded down to tenths of a meter above 21 m, to halves above 31 m, and to whole meters below that. A drying height is printed with a minus sign.
+- Depths are rounded down to tenths of a meter in less than 21 m of water, to halves in less than 31 m, and otherwise to whole meters. A drying height is printed with a minus sign.
 - Positions and depths are kept to the millimeter, and further places are rounded down.
 - One bad row refuses the whole survey, as does a depth outside -9,000 to 12,000 m. Other columns are ignored.
 - A character is 1.5 by 3 mm on paper. A label is centered on its sounding, and labels side by side stay a character apart.

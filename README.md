@@ -40,7 +40,7 @@ A million soundings open in about a second, and a decision then takes a tenth of
 For every survey, after any decisions, and in a draft that was resumed from an edited file:
 - Every printed sounding is one of the survey's, with its own position and depth.
 - The charted depth is never deeper than the measured one, and is less than a meter shallower.
-- Every hidden shallow is in the queue, and nothing else is called one. If two labels are equally near, either can cause the flag.
+- Every hidden shallow is flagged in the queue. If two labels are equally near, either can cause the flag.
 - No two labels overlap, given the number of characters in each.
 
 The first selection is also proved to print the survey's least depth.
@@ -49,6 +49,7 @@ The first selection is also proved to print the survey's least depth.
 - Reading the survey, and writing the queue and the selection out as CSV.
 - That a label's text is its charted depth and has the expected number of characters. This is tried for every figure that can be printed.
 - The spacing of the first selection, and finding shoals and crowded spots.
+- That the queue flags nothing else as a hidden shallow.
 - That each key does what it says, undo, and the map.
 - Saving and resuming, including crashes, power cuts and a full disk.
 

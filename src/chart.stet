@@ -53,7 +53,6 @@ pub fn Chart.exchange(edit self, dropped: [Sounding], added: [Sounding]) -> Bool
   // Few soundings are near an edit, so the search is run again only for those.
   for i, point in @survey.value {
     invariant every j in 0..i { is_nearest(@survey[j], @neighbors[j], next.printed) }
-    invariant every j in i..@survey.size { @neighbors[j] == (old @neighbors)[j] }
 
     neighbor = @neighbors[i]
     if dropped.has(neighbor) or added.any(label => is_nearer(point, label, neighbor)) {

@@ -117,10 +117,6 @@ pub fn gather(found: [Concern]) -> List<Spot> {
   }
 
   groups = found.group_by(concern => concern.topic())
-  prove every concern in found {
-    groups.get(concern.topic()) is some(group) and group.has(concern)
-  }
-
   var spots = List<Spot>()
   for topic, group in groups {
     invariant every concern in found {

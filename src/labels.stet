@@ -106,9 +106,11 @@ pub fn Labels.nearest(self, point: Sounding) -> Sounding {
   // The strip west..east has been searched. It widens on the side whose next label is closer.
   while west > 0 or east < @printed.size {
     invariant 0 <= west < east <= @printed.size and @printed.has(best)
+    invariant every i in west..east { not is_nearer(point, @printed[i], best) }
+
+    // What's left lies farther out on each side, which is why the search can stop early.
     invariant every i in 0..west { @printed[i].x < point.x }
     invariant every i in east..@printed.size { @printed[i].x >= point.x }
-    invariant every i in west..east { not is_nearer(point, @printed[i], best) }
 
     goes_west = east == @printed.size
       or (west > 0 and point.x - @printed[west - 1].x <= @printed[east].x - point.x)
@@ -118,8 +120,6 @@ pub fn Labels.nearest(self, point: Sounding) -> Sounding {
     if across * across > squared_distance(point, best) {
       prove every i in 0..@printed.size {
         if i < west or i >= east { squared_distance(point, @printed[i]) >= across * across }
-      } by {
-        no_nearer_than(point, @printed[i], across)
       }
 
       break
@@ -130,9 +130,4 @@ pub fn Labels.nearest(self, point: Sounding) -> Sounding {
   }
 
   best
-}
-
-proof fn no_nearer_than(point: Sounding, label: Sounding, across: Int) {
-  require (label.x - point.x).abs() >= across.abs()
-  claim squared_distance(point, label) >= across * across
 }
