@@ -1,6 +1,5 @@
 // The first selection. Soundings are proposed and then placed, both from the shallowest down, so
 // when two want the same room the shallower one gets it.
-import arrays
 import ./labels { Labels, character_width }
 import ./rules { Rules }
 import ./sounding { Depth, Line, Sounding, squared_distance }
@@ -59,10 +58,19 @@ fn square_of(point: Sounding, side: Int) -> Square {
 }
 
 // A square and the eight that touch it. Its own comes first, since a search often ends there.
-const block = [(0, 0), (-1, 0), (1, 0), (0, -1), (0, 1), (-1, -1), (-1, 1), (1, -1), (1, 1)]
-
 fn block_around(square: Square) -> [Square; 9] {
-  arrays.map(block, ((east, north)) => (square.0 + east, square.1 + north))
+  (column, row) = square
+  [
+    (column, row),
+    (column - 1, row),
+    (column + 1, row),
+    (column, row - 1),
+    (column, row + 1),
+    (column - 1, row - 1),
+    (column - 1, row + 1),
+    (column + 1, row - 1),
+    (column + 1, row + 1),
+  ]
 }
 
 // Soundings, filed under squares as wide as the radius.
