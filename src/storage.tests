@@ -64,7 +64,8 @@ fn holds(name: Str, text: Str) -> Bool {
   Fs.files.get("out/{name}") is some(contents) and contents == text
 }
 
-test "whatever fails, a selection is only ever beside its own concerns and draft" {
+// Saves over an earlier draft amid faults. A crash starts the save again, even if it had finished.
+fn check_save_amid_faults(replay: Str) {
   drafts = [first_draft(), second_draft()]
   tables = drafts.map(each => (reports.selection_table(each), reports.concerns_table(each)))
   storage().save(drafts[0])
@@ -75,7 +76,8 @@ test "whatever fails, a selection is only ever beside its own concerns and draft
         or tables.any(pair => holds(selection_file, pair.0) and holds(concerns_file, pair.1))
     },
     () => {
-      simulate(() => sim.with_crashes(() => {
+      simulate(replay: replay, () => sim.with_crashes(() => {
+        Log.line("saving")
         storage().save(drafts[1]) catch _ { return }
         Log.line("saved")
       }))
@@ -86,5 +88,16 @@ test "whatever fails, a selection is only ever beside its own concerns and draft
 
   resumed = drafts.find_where(each => each.choices() == loaded()) else panic("the draft is lost")
   if storage().is_complete() { expect holds(selection_file, tables[resumed].0) }
-  if not Log.lines.is_empty() { expect resumed == 1 and storage().is_complete() }
+  if Log.lines.has("saved") { expect resumed == 1 }
+  if Log.lines.last() == "saved" { expect storage().is_complete() }
+}
+
+test "whatever fails, a selection is only ever beside its own concerns and draft" {
+  check_save_amid_faults("")
+}
+
+test "a save that's cut short after one that finished loses no decision" {
+  check_save_amid_faults(
+    "crash_after(Log.line, 3), crash(Disk.open, 1), error(Disk.open_to_change, 27, failed(other))"
+  )
 }
