@@ -1,7 +1,7 @@
 // A chart in progress, and the decisions that the cartographer can make about it.
 import ./chart { Chart }
 import ./concerns { Concern, Referral, Spot, flags, misleads }
-import ./labels { Labels }
+import ./labels { Labels, is_nearest, overlap }
 import ./rules { Rules }
 import ./selection { first_selection }
 import ./sounding { Line, Sounding }
@@ -24,6 +24,16 @@ pub type Draft {
   history: List<(Sounding, Step)> = [],
 }
   claim @chart.labels.scale == @rules.scale
+
+  // **No decision or undo changes the survey or the tolerance,** so none can clear a flag that way.
+  claim every method {
+    @chart.survey.value == old @chart.survey.value and @rules == old @rules
+  }
+
+  // One that's refused changes nothing at all.
+  claim every method {
+    if fails { identical(self, old self) }
+  }
 
 pub table Refusal  | message: Str {
   already_printed  | "That sounding is already printed."
@@ -106,13 +116,51 @@ pub fn Draft.is_printed(self, point: Sounding) -> Bool { @chart.labels.nearest(p
 
 // Returns the labels that a swap would take off: those in the way, or else the nearest.
 pub fn Draft.swapped_for(self, wanted: Sounding) -> List<Sounding> {
+  claim every label in result {
+    @chart.labels.printed.has(label)
+      and (overlap(label, wanted, @rules.scale) or is_nearest(wanted, label, @chart.labels.printed))
+  }
+
   in_the_way = @chart.labels.in_the_way(wanted)
   if in_the_way.is_empty() { [@chart.labels.nearest(wanted)] } else { in_the_way }
 }
 
-pub fn Draft.add(edit self, wanted: Sounding) { @print(wanted, []) }
+pub fn Draft.add(edit self, wanted: Sounding) {
+  claim if succeeds {
+    is_exchange(old @chart.labels.printed, @chart.labels.printed, [], wanted)
+  }
 
-pub fn Draft.swap(edit self, wanted: Sounding) { @print(wanted, @swapped_for(wanted)) }
+  claim @referrals == old @referrals
+
+  @print(wanted, [])
+}
+
+pub fn Draft.swap(edit self, wanted: Sounding) {
+  claim if succeeds {
+    is_exchange(
+      old @chart.labels.printed,
+      @chart.labels.printed,
+      (old self).swapped_for(wanted),
+      wanted,
+    )
+  }
+
+  claim @referrals == old @referrals
+
+  @print(wanted, @swapped_for(wanted))
+}
+
+// Whether the labels are the earlier ones, less those that were dropped and with one more.
+spec fn is_exchange(
+  earlier: [Sounding],
+  now: [Sounding],
+  dropped: [Sounding],
+  added: Sounding,
+) -> Bool {
+  every each: Sounding {
+    now.has(each) == (each == added or (earlier.has(each) and not dropped.has(each)))
+  }
+}
 
 fn Draft.print(edit self, wanted: Sounding, take dropped: List<Sounding>) {
   if @is_printed(wanted) { fail Refusal.already_printed }
@@ -124,6 +172,9 @@ fn Draft.print(edit self, wanted: Sounding, take dropped: List<Sounding>) {
 
 // Leaves a crowded spot's labels as they are, and stops asking about it.
 pub fn Draft.keep(edit self, spot: Spot) {
+  claim succeeds == (spot.topic is :crowded_by(_))
+  claim @chart == old @chart and @referrals == old @referrals
+
   match spot.topic {
     :hidden_by(_) => fail Refusal.still_flagged
     :referred(_) => fail Refusal.already_referred
@@ -134,12 +185,22 @@ pub fn Draft.keep(edit self, spot: Spot) {
 }
 
 pub fn Draft.refer(edit self, spot: Spot, note: Str) {
+  claim fails == (spot.topic is :referred(_))
+  claim @chart == old @chart
+  claim if succeeds {
+    @referrals == old @referrals + [Referral { note, lines: spot.lines() }]
+  }
+
   if spot.topic is :referred(_) { fail Refusal.already_referred }
   @referrals.push(Referral { note, lines: spot.lines() })
   @history.push((spot.shallowest(), :referred))
 }
 
 pub fn Draft.withdraw(edit self, spot: Spot) {
+  claim succeeds == (spot.topic is :referred(_))
+  claim @chart == old @chart
+  claim if spot.topic is :referred(position) { @referrals == (old @referrals).without(position) }
+
   :referred(position) = spot.topic else fail Refusal.not_referred
   @history.push((spot.shallowest(), :withdrew(position, @referrals.remove(position))))
 }
