@@ -1,6 +1,6 @@
 // Where the cartographer is in the queue, and what she can do there. This knows nothing about the
 // screen or the disk.
-import ./concerns { Concern, Spot }
+import ./concerns { Concern, Spot, flags, misleads }
 import ./draft { Draft, Refusal }
 import ./sketch { Zoom }
 import ./sounding { Sounding, figure }
@@ -26,14 +26,41 @@ pub type App {
   pub readonly saving: Saving,
   pub is_asking_to_save: Bool = false,
 }
+  // **The queue on the screen flags every hidden shallow.**
+  claim every point in @draft.chart.survey.value {
+    if misleads(@draft.chart.labels.printed, point, @draft.rules.tolerance) {
+      any spot in @spots.value { flags(spot.concerns, point) }
+    }
+  }
+
+  claim @spots.value == @draft.spots()
+
+  // While there's anything to ask, a sounding is shown.
+  claim @spots.is_empty() or (@position < @spots.size and @row < @spots[@position].concerns.size)
+
+  claim every method {
+    @draft.chart.survey.value == old @draft.chart.survey.value and @draft.rules == old @draft.rules
+  }
+
+  // Quitting asks, and a signal saves, for as long as there's a decision that hasn't been saved.
+  claim every method except [mark_saved] {
+    if old @saving is :changed or not identical(@draft, old @draft) { @saving is :changed }
+  }
 
 pub fn App.new(take current: Draft, saving: Saving = :unwritten) -> App {
+  claim identical(result.draft.value, current) and result.saving == saving
+
   App { spots: Frozen.of(current.spots()), draft: Frozen.of(current), saving }
 }
 
 // These return none if the queue is empty.
 pub fn App.spot(self) -> read Spot? { @spots.get(@position) }
-pub fn App.chosen(self) -> Concern? { (try @spot()).concerns[@row] }
+
+pub fn App.chosen(self) -> Concern? {
+  claim (result is none) == @spots.is_empty()
+
+  (try @spot()).concerns[@row]
+}
 
 // Moves along the queue, and around from one end to the other.
 pub fn App.move(edit self, steps: Int) {
@@ -60,14 +87,13 @@ pub type Decision = add | swap | keep | refer(note: Text) | withdraw
 pub fn App.decide(edit self, decision: Decision) {
   spot = copy (@spot() else return)
   wanted = spot.concerns[@row].sounding
-  outcome = @draft.edit_value(
-    current => apply(edit current, decision, spot, wanted)
-  ) catch refusal {
+  var next = @draft.value
+  outcome = apply(edit next, decision, spot, wanted) catch refusal {
     @notice = :refused(refusal.message)
     return
   }
 
-  @refresh(outcome)
+  @replace_draft(next, outcome)
 }
 
 // Returns a sentence that says what was done.
@@ -114,12 +140,13 @@ pub fn App.finish_referral(edit self) {
 
 // Takes back the latest decision, and goes back to where it was made.
 pub fn App.undo(edit self) {
-  subject = @draft.edit_value(current => current.undo()) catch refusal {
+  var next = @draft.value
+  subject = next.undo() catch refusal {
     @notice = :refused(refusal.message)
     return
   }
 
-  @refresh("Undid the decision about {figure(subject.depth)}.")
+  @replace_draft(next, "Undid the decision about {figure(subject.depth)}.")
   for position, spot in @spots.value {
     if spot.concerns.find_where(concern => concern.sounding == subject) is some(row) {
       (@position, @row) = (position, row)
@@ -127,8 +154,11 @@ pub fn App.undo(edit self) {
   }
 }
 
-// Builds the queue again after the draft has changed.
-fn App.refresh(edit self, take outcome: Text) {
+// The draft and its queue only change here, and together.
+fn App.replace_draft(edit self, take next: Draft, take outcome: Text) {
+  proved require next.chart.survey.value == @draft.chart.survey.value and next.rules == @draft.rules
+
+  @draft = Frozen.of(next)
   @spots = Frozen.of(@draft.spots())
   if @position >= @spots.size { @position = 0 }
   @row = 0

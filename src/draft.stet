@@ -136,13 +136,8 @@ pub fn Draft.add(edit self, wanted: Sounding) {
 }
 
 pub fn Draft.swap(edit self, wanted: Sounding) {
-  claim if succeeds {
-    is_exchange(
-      old @chart.labels.printed,
-      @chart.labels.printed,
-      (old self).swapped_for(wanted),
-      wanted,
-    )
+  claim if succeeds and (old self).swapped_for(wanted) returns dropped {
+    is_exchange(old @chart.labels.printed, @chart.labels.printed, dropped, wanted)
   }
 
   claim @referrals == old @referrals

@@ -12,6 +12,10 @@ const muted = Style { dim: true }
 
 // This runs again after every key, so the state changes only inside a handler.
 pub fn show(edit app: App, folder: Storage) {
+  // No key goes around App's claims by starting afresh, or calls a draft saved without saving it.
+  claim never uses App.new
+  claim never uses App.mark_saved except [save]
+
   header(app)
   ui.row(height: :fill, () => {
     map_panel(app)
@@ -68,6 +72,10 @@ fn handle_keys(edit app: App, folder: Storage) {
 }
 
 fn save(edit app: App, folder: Storage) {
+  claim before App.mark_saved(marked) {
+    last Storage.save(_, written) returned _ and identical(written, marked.draft.value)
+  }
+
   folder.save(app.draft.value) catch e { return app.mark_not_saved("{e.reason}") }
   app.mark_saved()
 }
