@@ -5,7 +5,7 @@ import ./labels { Labels, is_nearest, overlap }
 import ./rules { Rules }
 import ./selection { first_selection }
 import ./sounding { Line, Sounding }
-import ./survey { at_line }
+import ./survey { at_line, has_distinct_lines }
 
 // What it takes to undo a decision.
 type Step =
@@ -64,14 +64,46 @@ pub data Choices {
   referrals: List<Referral>,
 }
 
+pub spec fn describes(choices: Choices, current: Draft) -> Bool {
+  choices.rules == current.rules
+    and choices.referrals == current.referrals
+    and (every line: Line { choices.crowded.has(line) == current.crowded.has(line) })
+    and (every label in current.chart.labels.printed { choices.printed.has(label.line) })
+    and every line in choices.printed {
+      any label in current.chart.labels.printed { label.line == line }
+    }
+}
+
+// Whether two drafts are the same but for what can be undone.
+pub spec fn are_alike(a: Draft, b: Draft) -> Bool {
+  a.rules == b.rules
+    and a.chart.survey.value == b.chart.survey.value
+    and a.referrals == b.referrals
+    and (every line: Line { a.crowded.has(line) == b.crowded.has(line) })
+    and every each: Sounding {
+      a.chart.labels.printed.has(each) == b.chart.labels.printed.has(each)
+    }
+}
+
+// Choices leave nothing out.
+pub proof fn choices_settle_a_draft(choices: Choices, a: Draft, b: Draft) {
+  require a.chart.survey.value == b.chart.survey.value, has_distinct_lines(a.chart.survey.value)
+  require describes(choices, a), describes(choices, b)
+  claim are_alike(a, b)
+}
+
 pub fn Draft.choices(self) -> Choices {
+  claim describes(result, self)
+
   printed = @chart.labels.printed.map(label => label.line)
   Choices { rules: @rules, printed, crowded: @crowded.keys().sorted(), referrals: @referrals }
 }
 
 // Returns none if the choices couldn't have been made about these soundings.
 pub fn Draft.resume(take soundings: List<Sounding>, choices: Choices) -> Draft? {
-  claim if result is some(resumed) { resumed.chart.survey.value == soundings }
+  claim if result is some(resumed) {
+    resumed.chart.survey.value == soundings and describes(choices, resumed)
+  }
 
   Choices { rules, printed, crowded, referrals } = choices
   referred = referrals.flat_map(referral => referral.lines)
@@ -80,7 +112,12 @@ pub fn Draft.resume(take soundings: List<Sounding>, choices: Choices) -> Draft? 
   if not are_distinct_lines(soundings, referred) { return none }
 
   var placed = Labels.new(rules.scale)
-  for line in printed {
+  for at, line in printed {
+    invariant every label in placed.printed { printed.has(label.line) }
+    invariant every done in printed[..at] {
+      any label in placed.printed { label.line == done }
+    }
+
     if not placed.add(try at_line(soundings, line)) { return none }
   }
 

@@ -85,6 +85,14 @@ fn lock(folder: Path) -> io.Lock {
 }
 
 fn resume_or_begin(take soundings: List<Sounding>, folder: Storage, options: Options) -> App {
+  claim if succeeds { result.draft.chart.survey.value == soundings }
+
+  // An option that's given is never ignored, even if the draft was saved with another.
+  claim if succeeds {
+    (options.tolerance is none or options.tolerance?.units == result.draft.rules.tolerance)
+      and (options.scale is none or options.scale == result.draft.rules.scale)
+  }
+
   saved =
     folder.load(soundings) else return App.new(Draft.new(soundings, options.applied_to(Rules {})))
 
@@ -99,6 +107,11 @@ fn resume_or_begin(take soundings: List<Sounding>, folder: Storage, options: Opt
 }
 
 fn run(options: Options) -> ui.Ending {
+  // The survey that all the other claims speak of is the one that was read.
+  claim before run_on_screen(app, _) {
+    last survey.parse returned soundings and app.draft.chart.survey.value == soundings
+  }
+
   (soundings, folder) = read_survey(options)
   _lock = lock(folder.folder)
   var app = resume_or_begin(soundings, folder, options)

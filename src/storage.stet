@@ -3,9 +3,10 @@ import codec
 import io
 import json { Json }
 import sha256
-import ./draft { Choices, Draft }
+import ./draft { Choices, Draft, are_alike, choices_settle_a_draft, describes }
 import ./reports
 import ./sounding { Sounding }
+import ./survey { has_distinct_lines }
 
 const draft_file = "draft.json"
 const concerns_file = "concerns.csv"
@@ -37,9 +38,30 @@ pub fn Storage.load(self, soundings: [Sounding]) -> Draft? {
     return none
   }
 
+  @decode(contents, soundings)
+}
+
+fn Storage.encode(self, current: Draft) -> Text {
+  json.encode(Saved { survey_sha256: @survey_sha256, choices: current.choices() }) + "\n"
+}
+
+fn Storage.decode(self, contents: [u8], soundings: [Sounding]) -> Draft {
   saved = json.decode_saved<Saved>(contents) catch json.Error(_) { fail Problem.damaged }
   if saved.survey_sha256 != @survey_sha256 { fail Problem.other_survey }
   Draft.resume(soundings, saved.choices) else fail Problem.damaged
+}
+
+// **A resumed draft has the tolerance, the labels and the referrals that were saved.**
+pub proof fn resumes_as_saved(folder: Storage, current: Draft) {
+  require has_distinct_lines(current.chart.survey.value)
+  claim if folder.decode(folder.encode(current), current.chart.survey.value) returns resumed {
+    are_alike(resumed, current)
+  } by {
+    if folder.decode(folder.encode(current), current.chart.survey.value) returns resumed {
+      prove describes(current.choices(), resumed)
+      choices_settle_a_draft(current.choices(), resumed, current)
+    }
+  }
 }
 
 fn Storage.has(self, name: Str) -> Bool { io.exists("{@folder}/{name}") }
@@ -50,9 +72,8 @@ pub fn Storage.is_complete(self) -> Bool { @has(selection_file) and @has(concern
 // Three files can't be replaced in one step. So the selection is the first to go and the last to
 // come back, and is never there beside the concerns of another draft.
 pub fn Storage.save(self, current: Draft) {
-  saved = Saved { survey_sha256: @survey_sha256, choices: current.choices() }
   files = [
-    (draft_file, json.encode(saved) + "\n"),
+    (draft_file, @encode(current)),
     (concerns_file, reports.concerns_table(current)),
     (selection_file, reports.selection_table(current)),
   ]

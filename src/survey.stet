@@ -55,6 +55,13 @@ fn length_in(rows: csv.Reader, column: Str) -> Int {
   meters.parse(cell.trim()) else fail Problem.not_a_number(rows.line, column)
 }
 
+// True of what `parse` returns, though that's only tested, since csv claims nothing of its lines.
+pub spec fn has_distinct_lines(soundings: [Sounding]) -> Bool {
+  every a in soundings {
+    every b in soundings { a.line != b.line or a == b }
+  }
+}
+
 // Finds a sounding in what `parse` returned.
 pub fn at_line(soundings: [Sounding], line: Line) -> Sounding? {
   claim if result is some(found) { soundings.has(found) and found.line == line }

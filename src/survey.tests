@@ -9,11 +9,29 @@ test "columns are found by name, and lines are counted as an editor counts them"
   expect at_line(soundings, each(0, 3, 5)) is none
 }
 
+// A saved draft names soundings by their lines, and `at_line` needs those in order.
+test "each sounding has a line of its own, and is found by it" (breaks: List<(Bool, Bool)>) {
+  var text = "x,y,depth,remark\n0,0,1,", lines: List<Line> = [2]
+  for (is_after_blank, has_long_remark) in breaks {
+    text.add(if is_after_blank { "\r\n\r\n" } else { "\n" })
+    lines.push(text.count("\n") + 1)
+    text.add(if has_long_remark { "0,0,1,\"weed\nkelp\"" } else { "0,0,1," })
+  }
+
+  soundings = parse(text)
+  expect soundings.map(each => each.line) == lines
+  for each in soundings { expect at_line(soundings, each.line) == each }
+}
+
 test "a survey with a bad row is refused" {
   expect parse("x,y,depth\n1,2,3\n1,2,\n") fails Problem.not_a_number(3, "depth")
   expect parse("x,y,depth\n1,2,-9999\n") fails Problem.out_of_range(2, "depth")
   expect parse("x,y,depth\n1e9,2,3\n") fails Problem.out_of_range(2, "x")
+  expect parse("x,y,depth\n2,-1e9,3\n") fails Problem.out_of_range(2, "y")
   expect parse("x,y,depth\n1,2\n") fails Problem.not_csv(_)
+
+  // These two would share a line.
+  expect parse("x,y,depth\n1,2,3\r4,5,6\n") fails Problem.not_csv(_)
 }
 
 // A z column is often a height, whose sign is the other way around.
