@@ -1,6 +1,7 @@
-import ./decisions { Decision, decide }
+import ./decisions { Action, Decision, decide }
+import ./model { Model, compare, label_text }
 import ./rules { Rules }
-import ./samples { Point, sounding_at, survey_of }
+import ./samples { Point, Setup, sounding_at, survey_of }
 import ./survey
 
 fn slope() -> Draft {
@@ -40,4 +41,100 @@ test "the tables hold just what the draft does" (points: List<Point>, decisions:
 
   listed = survey.parse(concerns_table(current)) catch :empty { [] }
   expect measurements(listed) == measurements(current.concerns().map(each => each.sounding))
+}
+
+// Returns the rows below the header.
+fn rows_of(text: Str) -> List<List<Text>> {
+  {
+    var reader = csv.named_reader(text, ',')
+    reader.read_all()
+  } catch e {
+    panic("the table isn't CSV: {e}")
+  }
+}
+
+fn in_meters(millimeters: Int) -> Text { "{F64(millimeters) / 1000.0}" }
+
+fn measured(point: Sounding) -> List<Text> {
+  ["{point.line}", in_meters(point.x), in_meters(point.y), in_meters(point.depth)]
+}
+
+fn check_selection(current: Draft, expected: Model) {
+  printed = expected.survey.filter(point => expected.printed.has(point))
+  expect rows_of(selection_table(current))
+    == printed.map(point => measured(point) + [label_text(point)])
+}
+
+// A spot that ranks lower comes first.
+fn rank_of(expected: Model, shallowest: Sounding) -> (Int, Int) {
+  if expected.referral(shallowest) is some(position) { return (2, position) }
+  if expected.kind(shallowest) == "crowded" { return (1, shallowest.depth) }
+  (0, shallowest.depth - expected.neighbor(shallowest).depth)
+}
+
+fn check_concerns(current: Draft, expected: Model) {
+  var spots = List<List<Sounding>>()
+  for row in rows_of(concerns_table(current)) {
+    point = expected.survey.first_where(each => "{each.line}" == row[0]) else panic("no such line")
+    if row[8] != "{spots.size}" { spots.push([]) }
+    spots[spots.size - 1].push(point)
+
+    neighbor = expected.neighbor(point)
+    note = expected.referral(point).map(position => expected.referrals[position].note)
+    expect row[..10]
+      == measured(point) + [
+        expected.kind(point),
+        "{neighbor.line}",
+        in_meters(neighbor.depth),
+        in_meters(neighbor.depth - point.depth),
+        "{spots.size}",
+        if note is none { "open" } else { "referred" },
+      ]
+
+    expect csv.unescape_formula(row[10]) == (note else "")
+  }
+
+  expect spots.flat_map(spot => spot).sorted_by(point => point.line) == expected.listed()
+  expect spots.map(spot => rank_of(expected, spot[0])).is_sorted()
+  for spot in spots {
+    expect spot.sorted_by(point => point.line) == expected.spot_of(spot[0])
+    expect spot.map(point => point.depth).is_sorted()
+  }
+}
+
+fn check_tables(current: Draft, expected: Model) {
+  check_selection(current, expected)
+  check_concerns(current, expected)
+}
+
+test "every cell of both tables is the model's" (
+  points: List<Point>,
+  setup: Setup,
+  decisions: List<Decision>,
+) {
+  compare(survey_of(points), setup.rules, decisions, check_tables)
+}
+
+// Generated decisions seldom follow up on one spot, so this tries every short run of them on a
+// survey that has each kind of concern.
+test "every cell is the model's after any three decisions" {
+  soundings = [
+    sounding_at(2, 0, 0, -0.41),
+    sounding_at(3, 0, 90, 21.75),
+    sounding_at(4, 30, 110, 26.25),
+    sounding_at(5, 0, 130, 31.9),
+    sounding_at(6, 1000, 0, 1),
+    sounding_at(7, 1045, 0, 1.8),
+    sounding_at(8, 1045, 10, 4),
+  ]
+
+  actions: List<Action> = [:add, :swap, :keep, :refer("-wreck, \"old\""), :withdraw, :undo]
+  choices =
+    actions.flat_map(action => [u8(0), 1].map(spot => Decision { action, spot, sounding: 0 }))
+  first = each(0..12)
+  for second in choices {
+    for third in choices {
+      compare(soundings, Rules {}, [choices[first], second, third], check_tables)
+    }
+  }
 }

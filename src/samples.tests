@@ -1,5 +1,6 @@
 // Soundings for tests. At 1:10,000 a character covers 15 by 30 m.
 import ./meters { Meters }
+import ./rules { Rules }
 import ./sounding { Sounding }
 
 pub fn sounding_at(line: Size, x: Int, y: Int, depth: Meters) -> Sounding {
@@ -20,6 +21,15 @@ pub fn survey_of(points: [Point]) -> List<Sounding> {
   }
 
   soundings
+}
+
+// Rules under which those points are hidden, crowded or neither.
+pub table Setup | rules: Rules {
+  usual         | Rules {}
+  strict        | Rules { tolerance: 0 }
+  lenient       | Rules { tolerance: 4000, spacing: 30 }
+  close         | Rules { scale: 5001, tolerance: 1250, spacing: 40 }
+  packed        | Rules { scale: 25_000, tolerance: 25, spacing: 1 }
 }
 
 // A flat seabed at 10 m, sounded every 10 m over 300 by 300 m, with rocks at these places.
