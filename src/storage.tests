@@ -65,7 +65,7 @@ fn holds(name: Str, text: Str) -> Bool {
 }
 
 // Saves over an earlier draft amid faults. A crash starts the save again, even if it had finished.
-fn check_save_amid_faults(replay: Str) {
+fn check_save_amid_faults(except: [sim.FaultKind] = [], replay: Str = "") {
   drafts = [first_draft(), second_draft()]
   tables = drafts.map(each => (reports.selection_table(each), reports.concerns_table(each)))
   storage().save(drafts[0])
@@ -76,7 +76,7 @@ fn check_save_amid_faults(replay: Str) {
         or tables.any(pair => holds(selection_file, pair.0) and holds(concerns_file, pair.1))
     },
     () => {
-      simulate(replay: replay, () => sim.with_crashes(() => {
+      simulate(except: except, replay: replay, () => sim.with_crashes(() => {
         Log.line("saving")
         storage().save(drafts[1]) catch _ { return }
         Log.line("saved")
@@ -92,12 +92,22 @@ fn check_save_amid_faults(replay: Str) {
   if Log.lines.last() == "saved" { expect storage().is_complete() }
 }
 
-test "whatever fails, a selection is only ever beside its own concerns and draft" {
-  check_save_amid_faults("")
+// A save has more single faults than the gate tries in one test. Each of these three leaves out
+// other kinds, so the gate tries every fault, and `--for` can still combine any two kinds.
+test "amid all faults but crashes, a selection is only ever beside its own concerns and draft" {
+  check_save_amid_faults(except: [:crash])
+}
+
+test "amid all faults but errors and lost calls, the same holds" {
+  check_save_amid_faults(except: [:error, :lost_request, :lost_reply])
+}
+
+test "amid all faults but delays, the same holds" {
+  check_save_amid_faults(except: [:slow, :late_request, :outage])
 }
 
 test "a save that's cut short after one that finished loses no decision" {
   check_save_amid_faults(
-    "crash_after(Log.line, 3), crash(Disk.open, 1), error(Disk.open_to_change, 27, failed(other))"
+    replay: "crash_after(Log.line, 3), crash(Disk.open, 1), error(Disk.open_to_change, 27, failed(other))"
   )
 }
