@@ -1,4 +1,5 @@
 // These tests run the real main on a simulated machine, with a terminal.
+import sim
 import extra/tui
 import server/scenarios {
   HostProcess, becomes_true, read_file, run_command, start_command, write_file,
@@ -18,6 +19,11 @@ fn start(arguments: Str, expected: Str) -> HostProcess {
   program = start_command(arguments, has_terminal: true)
   expect becomes_true(5s, () => screen(program).contains(expected))
   program
+}
+
+fn press(program: HostProcess, keys: Str, expected: Str) {
+  program.type_text(keys)
+  expect becomes_true(5s, () => screen(program).contains(expected))
 }
 
 fn with_survey(steps: fn()) {
@@ -66,8 +72,7 @@ test "it says what's wrong with a survey, or that there's no terminal" with scen
 // Starts a draft, refers its one spot, and waits for that to show.
 fn with_referral(options: Str) -> HostProcess {
   program = start("survey.csv out {options}", "1 open")
-  program.type_text("rwreck?\r")
-  expect becomes_true(5s, () => screen(program).contains("0 open, 1 referred"))
+  press(program, "rwreck?\r", "0 open, 1 referred")
   program
 }
 
@@ -124,5 +129,81 @@ test "a save that was cut short is offered again" with scenarios {
     second = start("survey.csv out", "not saved")
     second.type_text("qy")
     expect second.wait_for_exit(5s) == 0 and read_file("out/selection.csv") is not none
+  })
+}
+
+// The rows of selection.csv and concerns.csv, or none if there's no selection.
+fn saved_tables() -> (Text, Text)? {
+  selection = try read_file("out/selection.csv")
+  listed = read_file("out/concerns.csv") else panic("a selection has no concerns beside it")
+  (selection.lines()[1..].join(" "), listed.lines()[1..].join(" "))
+}
+
+const first_selection = "2,0,0,2,2.0 4,0,130,9,9.0"
+
+const first_tables: (Text, Text) = (first_selection, "3,0,90,5,hidden shallow,4,9,4,1,open,")
+
+const referred_tables: (Text, Text) =
+  (first_selection, "3,0,90,5,hidden shallow,4,9,4,1,referred,wreck?")
+
+const swapped_tables: (Text, Text) =
+  ("2,0,0,2,2.0 3,0,90,5,5.0", "3,0,90,5,cleared,3,5,0,1,referred,wreck?")
+
+// Unlike the simulations in storage.tests, this cuts the power in the middle of a save.
+fn check_save_amid(kind: sim.FaultKind, has_earlier_save: Bool) {
+  program = with_referral("")
+  if has_earlier_save { press(program, "w", "Saved") }
+  earlier_tables = if has_earlier_save { referred_tables } else { first_tables }
+  press(program, "s", "Swapped")
+  exit_code = simulate(only: [kind], () => {
+    program.type_text("qy")
+    program.wait_for_exit(10s)
+  })
+
+  scenarios.power_loss()
+  left = saved_tables()
+  if exit_code == 0 { expect left == swapped_tables }
+
+  // The next run opens on one draft or the other, and any tables that were left are that one's.
+  next = start("survey.csv out", "2 of 3 printed")
+  expected = if screen(next).contains("is now printed") { swapped_tables } else { earlier_tables }
+  expect if left is none { screen(next).contains("not saved") } else { left == expected }
+
+  press(next, "w", "Saved")
+  expect saved_tables() == expected
+}
+
+test "a kill during a save leaves one draft or the other" with scenarios {
+  with_survey(() => check_save_amid(:crash, each(false, true)))
+}
+
+test "a power cut during a save leaves one draft or the other" with scenarios {
+  with_survey(() => check_save_amid(:power_loss, each(false, true)))
+}
+
+test "a failing disk during a save leaves one draft or the other" with scenarios {
+  with_survey(() => check_save_amid(:error, each(false, true)))
+}
+
+test "a signal in the middle of a save loses no decision" with scenarios {
+  with_survey(() => {
+    program = with_referral("")
+    press(program, "w", "Saved")
+    press(program, "s", "Swapped")
+    operation = each(1..=100)
+    (_, sent) = sim.pause_at_file_operation(
+      operation,
+      1m,
+      () => {
+        program.type_text("w")
+        scenarios.wait(1s)
+      },
+      _ => program.signal(:term),
+    )
+
+    if operation == 1 { expect sent is not none }
+    if operation == 100 { expect sent is none }  // So no operation was left out.
+    if sent is not none { expect program.wait_for_exit(10s) == 143 }
+    expect saved_tables() == swapped_tables
   })
 }
