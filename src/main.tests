@@ -95,17 +95,60 @@ test "a draft is saved, and carries on under its own rules" with scenarios {
   })
 }
 
-test "decisions are saved after Ctrl-C or a signal" with scenarios {
+test "decisions are saved after Ctrl-C, a signal or a closed terminal" with scenarios {
   with_survey(() => {
     program = with_referral("")
-    match each(0..3) {
+    match each(0..4) {
       0 => program.type_text("\x03")
       1 => program.signal(:term)
+      2 => program.close_input()
       else => program.signal(:hup)
     }
 
     expect program.wait_for_exit(10s) is some(code) and code != 0
     expect read_file("out/concerns.csv") is some(listed) and listed.contains("wreck?")
+  })
+}
+
+test "if that last save fails, it says so" with scenarios {
+  with_survey(() => {
+    program = with_referral("")
+    scenarios.set_disk_fault(:full)
+    program.type_text("\x03")
+    expect program.wait_for_exit(10s) == 1
+    expect (program.stderr() + program.terminal_output()).contains("can't save the draft")
+  })
+}
+
+fn saved_files() -> List<Text?> {
+  ["draft.json", "selection.csv", "concerns.csv"].map(name => read_file("out/{name}"))
+}
+
+test "a draft that doesn't fit is refused, and left as it was" with scenarios {
+  with_survey(() => {
+    first = with_referral("")
+    first.type_text("qy")
+    expect first.wait_for_exit(5s) == 0
+
+    (options, expected) = each(
+      ("--scale 9000", "made with"),
+      ("--spacing 13", "made with"),
+      ("", "survey has been changed"),
+      ("", "damaged"),
+      ("", "isn't part of a draft"),
+    )
+
+    match expected {
+      "survey has been changed" => write_file("survey.csv", slope.replace("90,5", "90,1"))
+      "damaged" => write_file("out/draft.json", "")
+      "isn't part of a draft" => scenarios.remove_file("out/draft.json")
+      else => {}
+    }
+
+    before = saved_files()
+    refused = run_command("survey.csv out {options}")
+    expect refused.exit_code == 1 and refused.stderr.contains(expected)
+    expect saved_files() == before
   })
 }
 

@@ -26,6 +26,20 @@ test "north is up, east is right, and each kind of point has its mark" {
     == ["  2.0", " ·", "      [5.0]", "         !", "           19.9"]
 }
 
+test "a hidden shallow's mark isn't covered by that of a crowded one in its cell" {
+  (hidden, crowded) = each((3, 4), (4, 3))
+  soundings = [
+    sounding_at(2, 75, -60, 19.99),
+    sounding_at(hidden, 30, -30, 6),
+    sounding_at(crowded, 31, -30, 19.9),
+    sounding_at(5, 15, 0, 19.8),
+  ].sorted_by(point => point.line)
+
+  choices = Choices { rules: Rules {}, printed: [2], crowded: [3, 4], referrals: [] }
+  current = Draft.resume(soundings, choices) else panic("there's one label")
+  expect rows_of(sketched(current, soundings[3], (17, 5), 1))[3].trim() == "!"
+}
+
 test "the chosen sounding never spoils another figure" {
   current = Draft.new(seabed_with([(100, 100, 3), (140, 100, 2)]), Rules {})
   rock = current.spots()[0].shallowest()

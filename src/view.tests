@@ -2,8 +2,11 @@
 import io
 import system { FakeDisk }
 import ./draft { Draft }
+import ./decisions { Decision }
+import ./model { compare, label_text }
 import ./rules { Rules }
-import ./samples { sounding_at }
+import ./samples { Point, Setup, sounding_at, survey_of }
+import ./sounding { Sounding }
 
 with Fs, Disk, FileInfo, FileControl = FakeDisk.new()
 
@@ -137,6 +140,40 @@ test "whatever is pressed, the queue is the draft's and the choice is in it" (ch
   }
 }
 
+test "the arrows bring each concern onto the screen, and say what it is" (
+  points: List<Point>,
+  setup: Setup,
+  decisions: List<Decision>,
+) {
+  compare(
+    survey_of(points.first_items(12)),
+    setup.rules,
+    decisions.first_items(4),
+    (current, expected) => {
+      var app = App.new(current), session = ui.Session.new((120, 24)), seen = List<Sounding>()
+      while seen.size < expected.listed().size {
+        screen = render(edit session, edit app)
+        point = expected.listed().first_where(each => screen.contains("Line {each.line},"))
+          else panic("no concern is shown")
+
+        neighbor = expected.neighbor(point)
+        expect neighbor == point or screen.contains("the printed {label_text(neighbor)}")
+        expect screen.contains("m shallower.") == (expected.kind(point) == "hidden shallow")
+        expect screen.contains("is no longer flagged")
+          == (expected.kind(point) == "cleared" and neighbor != point)
+
+        seen.push(point)
+        session.send_keys(
+          if expected.spot_of(point).all(each => seen.has(each)) { right } else { down }
+        )
+      }
+
+      expect seen.sorted_by(point => point.line) == expected.listed()
+      expect render(edit session, edit app).contains("Nothing is left") == seen.is_empty()
+    },
+  )
+}
+
 fn quits_after(keys: Str) -> Bool {
   var app = bay(), session = ui.Session.new((80, 24))
   session.send_keys(keys, uses_alt: false)
@@ -161,4 +198,12 @@ test "w says how much remains" {
 test "a save that fails says so, and doesn't quit" {
   Fs.free_bytes = 0
   expect screen_after(each("aw", "aqy")).contains("Not saved: ") and not quits_after("aqy")
+}
+
+test "a save that fails is offered again at quitting, even with no new decision" {
+  var app = bay()
+  expect press(edit app, "w").contains("Saved")
+  Fs.free_bytes = 0
+  expect press(edit app, "w").contains("Not saved: ")
+  expect press(edit app, "q").contains("Save the draft before quitting?")
 }
