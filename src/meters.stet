@@ -6,12 +6,20 @@ pub type Meters = Decimal(3)
 // depth is toward shallower water.
 pub fn parse(text: Str) -> Int? {
   if Meters.read(text) is some(exact) { return exact.units }
-  (whole, some(fraction)) = text.cut('.') else return none
-  if fraction.size <= Meters.places or not fraction.bytes.all(b => b.is_digit()) { return none }
+  end = text.bytes.find_where(b => b is 'e' | 'E') else text.size
+  exponent = if end == text.size { 0 } else { try i32.of(try text[end + 1..].to_int()) }
+  point = text[..end].find('.') else end - 1
+
+  // The digits below a millimeter become zeros, and `read` is left to judge the rest.
+  var cut = copy text.bytes, further = end - point - 1 - exponent - Meters.places
+  for at in reverse 0..end {
+    if further <= 0 { break }
+    if cut[at].is_digit() { (cut[at], further) = ('0', further - 1) }
+  }
 
   // `read` takes trailing zeros, so what's cut off here is never zero.
-  cut = try Meters.read("{whole}.{fraction.first_bytes(Meters.places)}")
-  cut.units.checked_sub(if whole.starts_with("-") { 1 } else { 0 })
+  rounded = try Meters.read(try cut.utf8())
+  rounded.units.checked_sub(if text.starts_with("-") { 1 } else { 0 })
 }
 
 pub fn text(millimeters: Int) -> Text { Meters.units(millimeters).text().without_trailing_zeros() }
@@ -19,9 +27,25 @@ pub fn text(millimeters: Int) -> Text { Meters.units(millimeters).text().without
 expect parse("12.3") == 12_300 and parse("-4") == -4000 and parse("1.5e3") == 1_500_000
 expect parse("4.99999999999999999999") == 4999 and parse("5.00000000000000000000000") == 5000
 expect parse("-0.0001") == -1 and parse("-1.2000") == -1200
+expect parse("1.234567e+01") == 12_345 and parse("-1e-9") == -1
+expect parse(each("1.23456e", "1.23456e1e1", "1.23456e-9223372036854775808", "é.12345")) is none
 expect parse(each("", "nan", "inf", "1,5", "1.5e17", "1.2345x", "1.2.3456")) is none
 expect text(12_300) == "12.3" and text(-5) == "-0.005" and text(100_000) == "100"
 
 test "a length reads back as it was written" (millimeters: Int) {
   expect parse(text(millimeters)) == millimeters
+}
+
+type Places = Int where 0 <= it <= 12
+
+test "a number is rounded down to the millimeter, however it's written" (
+  digits: i32,
+  places: Places,
+) {
+  expected = (Int(digits) * 1000).floor_div(10.pow(places))
+  sign = if digits < 0 { "-" } else { "" }
+  padded = Int(digits).abs().zero_pad(13)
+  expect parse("{sign}{padded[..13 - places]}.{padded[13 - places..]}") == expected
+  expect parse("{digits}e-{places}") == expected
+  expect parse("{sign}.{padded}E+{13 - places}") == expected
 }
