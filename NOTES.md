@@ -12,6 +12,7 @@
 4. Selected labels never overlap.
 5. The shallowest point of the survey is always in the first selection.
 6. A saved selection always comes with its own list of concerns, and my decisions are there when I come back.
+7. No decision or undo changes the survey or the tolerance.
 
 ## Other rules
 - Depths are rounded down to tenths of a meter in less than 21 m of water, to halves in less than 31 m, and otherwise to whole meters. A drying height is printed with a minus sign.

@@ -38,19 +38,27 @@ A million soundings open in about a second, and a decision then takes a tenth of
 
 ## What's proved
 For every survey, after any decisions, and in a draft that was resumed from an edited file:
-- Every printed sounding is one of the survey's, with its own position and depth.
+- Every printed sounding is one of those that were read from the survey, with its own position and depth.
 - The charted depth is never deeper than the measured one, and is less than a meter shallower.
-- Every hidden shallow is flagged in the queue. If two labels are equally near, either can cause the flag.
+- Every hidden shallow is flagged in the queue that the screen draws from, which is never out of date. If two labels are equally near, either can cause the flag.
 - No two labels overlap, given the number of characters in each.
+- No decision or undo changes the survey or the tolerance, and one that's refused leaves the draft as it was.
+- Adding drops no label, and keeping, referring or withdrawing changes none.
+- A decision is marked as unsaved until a save of the draft has reported success.
 
-The first selection is also proved to print the survey's least depth.
+The first selection is also proved to print the survey's least depth, and a `--scale` or `--tolerance` that's given is never ignored.
+
+A draft that's resumed from the text of its `draft.json` is proved to have the rules, labels, crowded soundings and referrals that were saved. That supposes that no two soundings share a line of the survey. This, and that a saved draft is accepted at all, are only tested.
+
+The proofs begin once the survey has been read into numbers, and end before anything is drawn or put in a file.
 
 ## What's only tested
-- Reading the survey, and writing the queue and the selection out as CSV.
+- Reading the survey, and rounding it down to the millimeter.
+- The two saved tables. Every cell is compared with a plain model (src/model.tests), after generated decisions and under several scales and tolerances.
+- Which decisions are accepted, which labels a swap drops, undo, the order of the queue, and that it flags nothing else as a hidden shallow. These use the same model.
 - That a label's text is its charted depth and has the expected number of characters. This is tried for every figure that can be printed.
 - The spacing of the first selection, and finding shoals and crowded spots.
-- That the queue flags nothing else as a hidden shallow.
-- That each key does what it says, undo, and the map.
-- Saving and resuming, including crashes, power cuts and a full disk.
+- That each key does what it says, that the arrows bring every concern onto the screen, and the map.
+- Writing and reading the folder's files. `stet test --thorough` tries every single fault that the simulator has for a small save, and a kill, a power cut, a failing disk and a signal at each of its steps in the whole program. It doesn't try every combination of faults.
 
 test/large_survey.py runs the built program on a million soundings, and checks the saved files with its own arithmetic.
