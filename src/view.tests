@@ -1,9 +1,9 @@
 // A Session runs the view with no terminal.
 import io
 import system { FakeDisk }
-import ./draft { Draft }
 import ./decisions { Decision }
-import ./model { compare, label_text }
+import ./draft { Draft }
+import ./model { Model, compare, label_text }
 import ./rules { Rules }
 import ./samples { Point, Setup, sounding_at, survey_of }
 import ./sounding { Sounding }
@@ -140,38 +140,49 @@ test "whatever is pressed, the queue is the draft's and the choice is in it" (ch
   }
 }
 
+// Returns the rows that say what's wrong and where. Only the second can hold a note's free text.
+fn question_rows(edit session: ui.Session, edit app: App) -> (Text, Text) {
+  screen = render(edit session, edit app)
+  rows = screen.lines()
+  (rows[18].trim(), rows[20].trim())
+}
+
+fn check_whole_queue(current: Draft, expected: Model) {
+  var app = App.new(current), session = ui.Session.new((120, 24)), seen = List<Sounding>()
+  listed = expected.listed()
+  while seen.size < listed.size {
+    (explanation, source) = question_rows(edit session, edit app)
+    point = listed.first_where(each => source.starts_with("Line {each.line},"))
+      else panic("no concern is shown")
+
+    (neighbor, kind) = (expected.neighbor(point), expected.kind(point))
+    expect neighbor == point or explanation.contains("the printed {label_text(neighbor)}")
+    expect explanation.ends_with("m shallower.") == (kind == "hidden shallow")
+    expect explanation.ends_with("no longer flagged.") == (kind == "cleared" and neighbor != point)
+
+    seen.push(point)
+    is_spot_done = expected.spot_of(point).all(each => seen.has(each))
+    session.send_keys(if is_spot_done { right } else { down })
+  }
+
+  expect seen.sorted_by(point => point.line) == listed
+  expect question_rows(edit session, edit app).0.starts_with("Nothing is left") == seen.is_empty()
+}
+
 test "the arrows bring each concern onto the screen, and say what it is" (
   points: List<Point>,
   setup: Setup,
   decisions: List<Decision>,
 ) {
-  compare(
-    survey_of(points.first_items(12)),
-    setup.rules,
-    decisions.first_items(4),
-    (current, expected) => {
-      var app = App.new(current), session = ui.Session.new((120, 24)), seen = List<Sounding>()
-      while seen.size < expected.listed().size {
-        screen = render(edit session, edit app)
-        point = expected.listed().first_where(each => screen.contains("Line {each.line},"))
-          else panic("no concern is shown")
+  soundings = survey_of(points.first_items(12))
+  compare(soundings, setup.rules, decisions.first_items(4), check_whole_queue)
+}
 
-        neighbor = expected.neighbor(point)
-        expect neighbor == point or screen.contains("the printed {label_text(neighbor)}")
-        expect screen.contains("m shallower.") == (expected.kind(point) == "hidden shallow")
-        expect screen.contains("is no longer flagged")
-          == (expected.kind(point) == "cleared" and neighbor != point)
-
-        seen.push(point)
-        session.send_keys(
-          if expected.spot_of(point).all(each => seen.has(each)) { right } else { down }
-        )
-      }
-
-      expect seen.sorted_by(point => point.line) == expected.listed()
-      expect render(edit session, edit app).contains("Nothing is left") == seen.is_empty()
-    },
-  )
+test "a note may repeat the program's own words" {
+  points = [Point { east: -4, north: 6, level: 0 }, Point { east: 5, north: -4, level: 21 }]
+  note = each("Nothing is left", "m shallower.", "Line 2,")
+  decision = Decision { action: :refer(note), spot: 0, sounding: 0 }
+  compare(survey_of(points), Setup.close.rules, [decision], check_whole_queue)
 }
 
 fn quits_after(keys: Str) -> Bool {
