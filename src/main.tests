@@ -250,3 +250,21 @@ test "a signal in the middle of a save loses no decision" with scenarios {
     expect saved_tables() == swapped_tables
   })
 }
+
+test "a second Ctrl-C doesn't cut the last save short" with scenarios {
+  with_survey(() => {
+    program = with_referral("")
+    _ = sim.pause_at_file_operation(
+      1,
+      1m,
+      () => {
+        program.type_text("\x03")
+        scenarios.wait(1s)
+      },
+      _ => program.signal(:int),  // The terminal is back in its usual mode by now.
+    )
+
+    expect program.wait_for_exit(10s) == 130
+    expect saved_tables() == referred_tables
+  })
+}

@@ -3,6 +3,7 @@
 saved tables against the spec's three promises, with none of the program's own code."""
 import csv
 import fcntl
+import math
 import os
 import pty
 import select
@@ -31,7 +32,8 @@ class Run:
         os.close(terminal)
 
     def press(self, keys, expected):
-        """Ctrl-L follows the keys, so that the whole screen is sent and not just its changes."""
+        """Ctrl-L follows the keys, so that the whole screen is sent and not just its changes.
+        Returns how many seconds it took."""
         started, output = time.monotonic(), b""
         if keys:
             os.write(self.keyboard, keys + b"\x0c")
@@ -40,7 +42,9 @@ class Run:
                 self.program.kill()
                 sys.exit(f"it didn't show {expected} after {keys}: {output[-3000:]}")
             output += os.read(self.keyboard, 65536)
-        print(f"{keys}: {time.monotonic() - started:.2f} s")
+        seconds = time.monotonic() - started
+        print(f"{keys}: {seconds:.2f} s")
+        return seconds
 
     def wait(self):
         try:
@@ -107,11 +111,15 @@ run.press(b"w", b"Saved")
 os.write(run.keyboard, b"q")
 assert run.wait() == 0
 
-# A decision in a resumed draft is kept though the program is stopped.
+# A decision in a resumed draft is kept though the program is stopped, even while it has some ten
+# seconds of keys to catch up on. The simulator can't show this, since work takes no time there.
 saved = Path("out/selection.csv").read_text()
 run = Run()
 run.press(b"", b"Spot 1 of")
 run.press(b"s", b"Swapped")
+pairs = math.ceil(10 / run.press(b"su", b"Undid"))
+os.write(run.keyboard, b"su" * pairs)
+time.sleep(0.5)
 run.program.terminate()
 assert run.wait() == -signal.SIGTERM
 assert Path("out/selection.csv").read_text() != saved
