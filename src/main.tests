@@ -95,16 +95,24 @@ test "a draft is saved, and carries on under its own rules" with scenarios {
   })
 }
 
+// The ways to stop the program without being asked about saving.
+type Stop = ctrl_c | closed_terminal | terminate | hang_up | interrupt | quit
+
+fn stop(program: HostProcess, way: Stop) {
+  match way {
+    :ctrl_c => program.type_text("\x03")
+    :closed_terminal => program.close_input()
+    :terminate => program.signal(:term)
+    :hang_up => program.signal(:hup)
+    :interrupt => program.signal(:int)
+    :quit => program.signal(:quit)
+  }
+}
+
 test "decisions are saved after Ctrl-C, a signal or a closed terminal" with scenarios {
   with_survey(() => {
     program = with_referral("")
-    match each(0..4) {
-      0 => program.type_text("\x03")
-      1 => program.signal(:term)
-      2 => program.close_input()
-      else => program.signal(:hup)
-    }
-
+    stop(program, each(Stop.all))
     expect program.wait_for_exit(10s) is some(code) and code != 0
     expect read_file("out/concerns.csv") is some(listed) and listed.contains("wreck?")
   })
@@ -265,6 +273,35 @@ test "a second Ctrl-C doesn't cut the last save short" with scenarios {
     )
 
     expect program.wait_for_exit(10s) == 130
+    expect saved_tables() == referred_tables
+  })
+}
+
+type FileOperation = Int where 1 <= it <= 100
+
+test "however it's stopped, and whatever stops it again during the last save, nothing is lost" (
+  first: Stop,
+  second: Stop,
+  operation: FileOperation,
+) with scenarios {
+  with_survey(() => {
+    program = with_referral("")
+    (_, sent) = sim.pause_at_file_operation(
+      operation,
+      1m,
+      () => {
+        stop(program, first)
+        scenarios.wait(2s)
+      },
+      _ => {
+        scenarios.wait(500ms)  // The runtime drops a repeat that comes at once.
+        stop(program, second)
+      },
+    )
+
+    if operation == 1 { expect sent is not none }
+    if operation == 100 { expect sent is none }  // So no operation is left out.
+    expect program.wait_for_exit(10s) is some(code) and code != 0
     expect saved_tables() == referred_tables
   })
 }
