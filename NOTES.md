@@ -25,6 +25,6 @@
 - A swap may drop a shallower depth, after a warning. That depth is then flagged like any other omitted point.
 - A referral covers its whole spot, and stays listed until it's withdrawn. If later edits settle one of its soundings, that's listed as `cleared`.
 - Undo goes back only to the start of this run.
-- Quitting asks whether to save. Ctrl-C, a signal or a closed terminal saves any new decisions without asking.
+- Quitting asks whether to save. Ctrl-C, a signal or a closed terminal saves any new decisions without asking, however long that takes, and no further signal cuts that save short. Only SIGKILL, or `kill -INT` twice while the screen is still busy, stops it sooner.
 - A draft keeps its options and its survey. Other options, a changed survey file, a damaged draft.json, a second run, or tables in the folder with no draft are refused with exit code 1.
 - A save replaces both tables, so edits made to them by hand are lost. One that's cut short may leave no selection.csv until the next save.

@@ -4,7 +4,9 @@
 import cli
 import io
 import screen_io { ScreenIo }
+import sockets
 import terminal
+import unix
 import extra/term_ui as ui
 import ./app { App }
 import ./draft { Draft }
@@ -48,22 +50,16 @@ fn Options.applied_to(self, usual: Rules) -> Rules {
 
 type Failure { message: LogLine }
 
-// How long the program has to finish after a signal such as SIGTERM.
-const time_to_stop = 5s
-
-// Takes over the terminal, runs the view until it ends, and then puts the terminal back.
-fn run_on_screen(edit app: App, folder: Storage) -> ui.Ending {
-  (ending, received) = terminal.full_screen(time_to_stop, screen => with ScreenIo = screen.io() {
+// Takes over the terminal, runs the view until it ends, and then puts the terminal back. A signal
+// sets no time limit, since a large survey may take long to catch up on keys and to save.
+fn run_on_screen(edit app: App, folder: Storage) -> (ui.Ending, unix.SignalKind?) {
+  terminal.full_screen(forever, screen => with ScreenIo = screen.io() {
     ui.run(edit app, ui.Options { uses_alt: false }, (edit next, edit provider) => {
       with ui.View = edit provider { view.show(edit next, folder) }
     })
   }) catch e {
     fail Failure { message: "can't use the terminal: {e}" }
   }
-
-  // If a signal stopped the program, it exits by that signal once main has returned.
-  if received is some(signal) { Signals.exit_with_signal(signal) }
-  ending
 }
 
 // Returns the soundings, and the storage that's tied to them.
@@ -115,14 +111,21 @@ fn run(options: Options) -> ui.Ending {
   (soundings, folder) = read_survey(options)
   _lock = lock(folder.folder)
   var app = resume_or_begin(soundings, folder, options)
-  ending = run_on_screen(edit app, folder)
 
-  // She wasn't asked, and a closed window shouldn't cost her the day's decisions.
-  if ending is :interrupted and app.saving is :changed {
-    folder.save(app.draft.value) catch e { fail Failure { message: "can't save the draft: {e}" } }
-  }
+  // The screen still gets these signals. Once it has closed, none can cut the last save short.
+  sockets.ignore_signals([:int, :term, :hup, :quit], () => {
+    (ending, received) = run_on_screen(edit app, folder)
 
-  ending
+    // If a signal stopped the program, it exits by that signal once main has returned.
+    if received is some(signal) { Signals.exit_with_signal(signal) }
+
+    // She wasn't asked, and a closed window shouldn't cost her the day's decisions.
+    if ending is :interrupted and app.saving is :changed {
+      folder.save(app.draft.value) catch e { fail Failure { message: "can't save the draft: {e}" } }
+    }
+
+    ending
+  })
 }
 
 fn main() -> u8 {
