@@ -305,3 +305,20 @@ test "however it's stopped, and whatever stops it again during the last save, no
     expect saved_tables() == referred_tables
   })
 }
+
+test "a draft that's put back from a backup doesn't pass off the later tables as its own"
+    with scenarios {
+  with_survey(() => {
+    first = with_referral("")
+    press(first, "w", "Saved")
+    backup = read_file("out/draft.json") else panic("it was saved")
+    first.type_text("sqy")
+    expect first.wait_for_exit(5s) == 0
+    write_file("out/draft.json", backup)
+
+    second = start("survey.csv out", "5 m lies")
+    expect screen(second).contains("not saved")
+    second.type_text("qy")
+    expect second.wait_for_exit(5s) == 0 and saved_tables() == referred_tables
+  })
+}
