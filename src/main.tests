@@ -322,3 +322,36 @@ test "a draft that's put back from a backup doesn't pass off the later tables as
     expect second.wait_for_exit(5s) == 0 and saved_tables() == referred_tables
   })
 }
+
+// What may have become of a table between two runs.
+type Fate = untouched | removed | emptied | last_row_lost | edited | of_earlier_save
+
+test "a resumed draft is called saved just if both tables are the ones that it would write"
+    with scenarios {
+  with_survey(() => {
+    tables = ["out/selection.csv", "out/concerns.csv"]
+    first = with_referral("")
+    press(first, "w", "Saved")
+    earlier = tables.map(path => read_file(path) else panic("it was saved"))
+    first.type_text("sqy")
+    expect first.wait_for_exit(5s) == 0
+
+    fates = [each(Fate.all), each(Fate.all)]
+    for at, path in tables {
+      text = read_file(path) else panic("it was saved")
+      match fates[at] {
+        :untouched => {}
+        :removed => scenarios.remove_file(path)
+        :emptied => write_file(path, "")
+        :last_row_lost => write_file(path, "{text.trim_end().cut_last('\n').0}\n")
+        :edited => write_file(path, text.replace("90,5", "90,8"))
+        :of_earlier_save => write_file(path, earlier[at])
+      }
+    }
+
+    second = start("survey.csv out", "is now printed")
+    expect screen(second).contains("not saved") == fates.any(fate => fate is not :untouched)
+    second.type_text("qy")
+    expect second.wait_for_exit(5s) == 0 and saved_tables() == swapped_tables
+  })
+}
