@@ -28,3 +28,4 @@
 - Quitting asks whether to save. Ctrl-C, a signal or a closed terminal saves any new decisions without asking, however long that takes, and no further signal cuts that save short. Only SIGKILL, or `kill -INT` twice while the screen is still busy, stops it sooner.
 - A draft keeps its options and its survey. Other options, a changed survey file, a damaged draft.json, a second run, or tables in the folder with no draft are refused with exit code 1.
 - A save replaces both tables, so edits made to them by hand are lost. One that's cut short may leave no selection.csv until the next save.
+- A resumed draft shows as not saved if either table isn't just what it would write, as after an edit by hand or with a draft.json from a backup. Quitting then offers to save.

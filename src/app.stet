@@ -9,7 +9,8 @@ import ./wording
 // What came of the last key.
 pub type Notice = done(Text) | refused(Text)
 
-// `unwritten` means that the tables aren't in the folder yet, though no decision is at risk.
+// `unwritten` means that the folder doesn't have this draft's tables, though no decision is at
+// risk.
 pub type Saving = saved | unwritten | changed
 
 // The state is copied for every key, so the parts that grow with the survey are Frozen.

@@ -8,7 +8,7 @@ import sockets
 import terminal
 import unix
 import extra/term_ui as ui
-import ./app { App }
+import ./app { App, Saving }
 import ./draft { Draft }
 import ./labels { Scale }
 import ./meters { Meters }
@@ -99,7 +99,8 @@ fn resume_or_begin(take soundings: List<Sounding>, folder: Storage, options: Opt
     fail Failure { message: "that draft was made with {used}. To change those, use a new folder" }
   }
 
-  App.new(saved, if folder.is_complete() { :saved } else { :unwritten })
+  saving: Saving = if folder.has_tables_of(saved) { :saved } else { :unwritten }
+  App.new(saved, saving)
 }
 
 fn run(options: Options) -> ui.Ending {

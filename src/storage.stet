@@ -66,17 +66,22 @@ pub proof fn resumes_as_saved(folder: Storage, current: Draft) {
 
 fn Storage.has(self, name: Str) -> Bool { io.exists("{@folder}/{name}") }
 
-// Returns false if there has been no save, or the last was cut short.
-pub fn Storage.is_complete(self) -> Bool { @has(selection_file) and @has(concerns_file) }
+fn tables_of(current: Draft) -> List<(Str, Text)> {
+  [
+    (concerns_file, reports.concerns_table(current)),
+    (selection_file, reports.selection_table(current)),
+  ]
+}
+
+// Returns true if both tables can be read, and are just what a save of this draft would write.
+pub fn Storage.has_tables_of(self, current: Draft) -> Bool {
+  tables_of(current).all(((name, text)) => io.read("{@folder}/{name}") == text) catch _ { false }
+}
 
 // Three files can't be replaced in one step. So the selection is the first to go and the last to
 // come back, and is never there beside the concerns of another draft.
 pub fn Storage.save(self, current: Draft) {
-  files = [
-    (draft_file, @encode(current)),
-    (concerns_file, reports.concerns_table(current)),
-    (selection_file, reports.selection_table(current)),
-  ]
+  files = [(draft_file, @encode(current))] + tables_of(current)
 
   // All of the writing comes first, so that a full disk leaves the last save as it was.
   for (name, text) in files {

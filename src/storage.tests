@@ -28,10 +28,14 @@ fn loaded() -> Choices? {
   storage().load(survey.parse(survey_text)).map(saved => saved.choices())
 }
 
+fn has_both_tables() -> Bool {
+  storage().has(selection_file) and storage().has(concerns_file)
+}
+
 test "a saved draft loads again" {
-  expect loaded() is none and not storage().is_complete()
+  expect loaded() is none and not has_both_tables()
   storage().save(second_draft())
-  expect loaded() == second_draft().choices() and storage().is_complete()
+  expect loaded() == second_draft().choices() and has_both_tables()
   expect io.list_names("out") == ["concerns.csv", "draft.json", "selection.csv"]
 }
 
@@ -57,7 +61,7 @@ test "a full disk leaves the last save whole" {
   storage().save(first_draft())
   Fs.free_bytes = 250
   expect storage().save(second_draft()) fails io.Error { reason: :full, .. }
-  expect loaded() == first_draft().choices() and storage().is_complete()
+  expect loaded() == first_draft().choices() and has_both_tables()
 }
 
 fn holds(name: Str, text: Str) -> Bool {
@@ -87,9 +91,9 @@ fn check_save_amid_faults(except: [sim.FaultKind] = [], replay: Str = "") {
   )
 
   resumed = drafts.find_where(each => each.choices() == loaded()) else panic("the draft is lost")
-  if storage().is_complete() { expect holds(selection_file, tables[resumed].0) }
+  if has_both_tables() { expect holds(selection_file, tables[resumed].0) }
   if Log.lines.has("saved") { expect resumed == 1 }
-  if Log.lines.last() == "saved" { expect storage().is_complete() }
+  if Log.lines.last() == "saved" { expect has_both_tables() }
 }
 
 // A save has more single faults than the gate tries in one test. Each of these three leaves out
