@@ -2,57 +2,22 @@
 """Works on a million soundings in the built program, on a pseudo-terminal, and then checks the
 saved tables against the spec's three promises, with none of the program's own code."""
 import csv
-import fcntl
 import math
 import os
-import pty
-import select
 import signal
-import struct
 import subprocess
 import sys
-import termios
 import time
 from collections import defaultdict
 from decimal import Decimal
 from pathlib import Path
 
+from on_terminal import Run
+
 SIDE = 1000
 TOLERANCE = 500
 CHARACTER = (15_000, 30_000)  # in millimeters of sea, at the usual scale
 SQUARE = 200_000  # more than any sounding's distance from a label, which is asserted below
-
-
-class Run:
-    def __init__(self):
-        self.keyboard, terminal = pty.openpty()
-        fcntl.ioctl(terminal, termios.TIOCSWINSZ, struct.pack("4H", 24, 80, 0, 0))
-        command = [os.environ["PROGRAM"], "survey.csv", "out"]
-        self.program = subprocess.Popen(command, stdin=terminal, stdout=terminal)
-        os.close(terminal)
-
-    def press(self, keys, expected):
-        """Ctrl-L follows the keys, so that the whole screen is sent and not just its changes.
-        Returns how many seconds it took."""
-        started, output = time.monotonic(), b""
-        if keys:
-            os.write(self.keyboard, keys + b"\x0c")
-        while expected not in output:
-            if not select.select([self.keyboard], [], [], 120)[0]:
-                self.program.kill()
-                sys.exit(f"it didn't show {expected} after {keys}: {output[-3000:]}")
-            output += os.read(self.keyboard, 65536)
-        seconds = time.monotonic() - started
-        print(f"{keys}: {seconds:.2f} s")
-        return seconds
-
-    def wait(self):
-        try:
-            while os.read(self.keyboard, 65536):
-                pass
-        except OSError:
-            pass  # On Linux, this is how a read says that the program has closed the terminal.
-        return self.program.wait()
 
 
 def rows(name):
