@@ -8,7 +8,8 @@ import shutil
 
 from on_terminal import Run
 
-SIZE = 360_000
+SIDE = 500
+SIZE = SIDE * SIDE
 MOST_TIMES_SLOWER = 8
 
 
@@ -19,6 +20,9 @@ def block(columns, step):
 
 SHAPES = {
     "a channel that runs north": block(20, 15),
+    "a channel that runs east": block(SIZE // 20, 15),
+    "a channel that turns a corner": lambda n: (n // 40 * 15, n % 40 * 7)[:: 1 if n % 2 else -1],
+    "soundings so sparse that all are printed": block(SIDE, 130),
 }
 
 
@@ -40,7 +44,7 @@ def seconds_to_begin_and_resume(position):
     return processor_seconds(b"sqy") + processor_seconds(b"q")
 
 
-usual = seconds_to_begin_and_resume(block(600, 15))
+usual = seconds_to_begin_and_resume(block(SIDE, 15))
 ratios = {name: seconds_to_begin_and_resume(shape) / usual for name, shape in SHAPES.items()}
 report = "; ".join(f"{name}: {ratio:.1f} times" for name, ratio in ratios.items())
 print(report)
