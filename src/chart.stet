@@ -1,4 +1,5 @@
 // A survey, the labels that are printed from it, and which label each sounding is read by.
+import ./finder { Finder }
 import ./labels { Labels, is_nearer, is_nearest }
 import ./sounding { Sounding }
 
@@ -20,7 +21,8 @@ pub fn Chart.new(take survey: List<Sounding>, take placed: Labels) -> Chart {
   proved require every label in placed.printed { survey.has(label) }
   claim result.survey.value == survey and result.labels == placed
 
-  neighbors = survey.map(each => placed.nearest(each))
+  finder = Finder.new(placed.printed)
+  neighbors = survey.map(each => finder.nearest(each))
   Chart { survey: Frozen.of(survey), labels: placed, neighbors }
 }
 
@@ -51,12 +53,13 @@ pub fn Chart.exchange(edit self, dropped: [Sounding], added: [Sounding]) -> Bool
   if next.printed.is_empty() { return false }
 
   // Few soundings are near an edit, so the search is run again only for those.
+  finder = Finder.new(next.printed)
   for i, point in @survey.value {
     invariant every j in 0..i { is_nearest(@survey[j], @neighbors[j], next.printed) }
 
     neighbor = @neighbors[i]
     if dropped.has(neighbor) or added.any(label => is_nearer(point, label, neighbor)) {
-      @neighbors[i] = next.nearest(point)
+      @neighbors[i] = finder.nearest(point)
     }
   }
 

@@ -95,38 +95,14 @@ pub spec fn is_nearest(point: Sounding, neighbor: Sounding, printed: [Sounding])
   printed.has(neighbor) and every other in printed { not is_nearer(point, other, neighbor) }
 }
 
-// Returns the printed sounding that's nearest to a point.
+// Returns the printed sounding that's nearest to a point. For many points, use a Finder.
 pub fn Labels.nearest(self, point: Sounding) -> Sounding {
   require @printed.size > 0
   claim is_nearest(point, result, @printed)
 
-  start = min(@printed.partition_point(label => label.x < point.x), @printed.size - 1)
-  var best = @printed[start], west = start, east = start + 1
-
-  // The strip west..east has been searched. It widens on the side whose next label is closer.
-  while west > 0 or east < @printed.size {
-    invariant 0 <= west < east <= @printed.size and @printed.has(best)
-    invariant every i in west..east { not is_nearer(point, @printed[i], best) }
-
-    // What's left lies farther out on each side, which is why the search can stop early.
-    invariant every i in 0..west { @printed[i].x < point.x }
-    invariant every i in east..@printed.size { @printed[i].x >= point.x }
-
-    goes_west = east == @printed.size
-      or (west > 0 and point.x - @printed[west - 1].x <= @printed[east].x - point.x)
-
-    label = @printed[if goes_west { west - 1 } else { east }]
-    across = i128(label.x - point.x)
-    if across * across > squared_distance(point, best) {
-      prove every i in 0..@printed.size {
-        if i < west or i >= east { squared_distance(point, @printed[i]) >= across * across }
-      }
-
-      break
-    }
-
+  var best = @printed[0]
+  for label in @printed {
     if is_nearer(point, label, best) { best = label }
-    if goes_west { west -= 1 } else { east += 1 }
   }
 
   best
