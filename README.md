@@ -34,7 +34,7 @@ On the map the chosen sounding is in brackets, or is an `@` where there's no roo
 
 A save writes `selection.csv` (the printed soundings and their labels), `concerns.csv` (each sounding that's still open or referred) and `draft.json` (to resume from). Their `line` is a line of the survey file.
 
-A million soundings open in about a second, and a decision then takes a tenth of one. Nine million take seven seconds and 1.2 GB. A scale that's far too large for the survey is slow: 360,000 labels, which would fill 12 m of paper each way, took 43 seconds.
+A million soundings open in about a second, whichever way the survey runs, and a decision then takes a tenth of one. Nine million take seven seconds and 1.2 GB. A chart that's far too tall for any paper is slower: 250,000 labels, in a strip 160 m from top to bottom, took ten seconds.
 
 ## What's proved
 For every survey, after any decisions, and in a draft that was resumed from an edited file:
@@ -46,7 +46,7 @@ For every survey, after any decisions, and in a draft that was resumed from an e
 - Adding drops no label, and keeping, referring or withdrawing changes none.
 - A decision is marked as unsaved until a save of the draft has reported success.
 
-The first selection is also proved to print the survey's least depth, and a `--scale` or `--tolerance` that's given is never ignored.
+The first selection is also proved to pick the survey's least depth. That all its picks fit on the chart is checked on every run. A `--scale` or `--tolerance` that's given is proved never to be ignored.
 
 A draft that's resumed from the text of its `draft.json` is proved to have the rules, labels, crowded soundings and referrals that were saved. That supposes that no two soundings share a line of the survey. This, and that a saved draft is accepted at all, are only tested.
 
@@ -61,4 +61,4 @@ The proofs begin once the survey has been read into numbers, and end before anyt
 - That each key does what it says, that the arrows bring every concern onto the screen, and the map.
 - Writing and reading the folder's files. `stet test --thorough` tries every single fault that the simulator has for a small save, and a kill, a power cut, a failing disk and a signal at each of its steps in the whole program. It doesn't try every combination of faults.
 
-test/large_survey.py runs the built program on a million soundings, and checks the saved files with its own arithmetic.
+test/large_survey.py runs the built program on a million soundings, and checks the saved files with its own arithmetic. test/survey_shapes.py times it on long, bent and sparse surveys.

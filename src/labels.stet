@@ -31,6 +31,9 @@ pub spec fn are_apart_on_paper(a: Sounding, b: Sounding, scale: Scale) -> Bool {
 // The most characters that a label takes, with its margins.
 const widest_label = 8
 
+// No two labels overlap if they're farther apart than this, either east or north.
+pub fn reach(scale: Scale) -> Int { widest_label * character_width(scale) }
+
 // `printed` runs from west to east, so a search only has to look at a narrow strip of the chart.
 pub type Labels { pub readonly scale: Scale, pub readonly printed: List<Sounding> = [] }
   // **Selected labels never overlap.**
@@ -49,9 +52,8 @@ pub fn Labels.in_the_way(self, wanted: Sounding) -> List<Sounding> {
   claim every label in @printed { result.has(label) == overlap(label, wanted, @scale) }
   claim every label in result { @printed.has(label) }
 
-  reach = widest_label * character_width(@scale)
-  first = @printed.partition_point(label => label.x < wanted.x - reach)
-  end = @printed.partition_point(label => label.x <= wanted.x + reach)
+  first = @printed.partition_point(label => label.x < wanted.x - reach(@scale))
+  end = @printed.partition_point(label => label.x <= wanted.x + reach(@scale))
   @printed[first..end].filter(label => overlap(label, wanted, @scale))
 }
 

@@ -1,6 +1,6 @@
 // The first selection. Soundings are proposed and then placed, both from the shallowest down, so
 // when two want the same room the shallower one gets it.
-import ./labels { Labels, character_width }
+import ./labels { Labels, Scale, character_width, overlap, reach }
 import ./rules { Rules }
 import ./sounding { Depth, Line, Sounding, squared_distance }
 
@@ -17,15 +17,38 @@ pub fn first_selection(survey: [Sounding], rules: Rules) -> Selection {
     every each in survey { label.depth <= each.depth }
   }
 
-  var placed = Labels.new(rules.scale), crowded = List<Line>()
-  proposed = proposals(survey, rules)
-  for at, proposal in proposed {
-    invariant if at == 0 { placed.printed.size == 0 } else { placed.printed.has(proposed[0]) }
+  (chosen, crowded) = settle_collisions(proposals(survey, rules), rules.scale)
 
-    if not placed.add(proposal) { crowded.push(proposal.line) }
+  // In the order that Labels keeps them, so that none has to be moved to make way for another.
+  var placed = Labels.new(rules.scale)
+  in_order = chosen.sorted_by(label => (label.x, label.y))
+  for at, label in in_order {
+    invariant every done in in_order[..at] { placed.printed.has(done) }
+
+    if not placed.add(label) { panic("collisions have been settled") }
   }
 
   Selection { labels: placed, crowded }
+}
+
+// Gives each proposal room in its turn. Returns those that got it, and the lines of the others.
+fn settle_collisions(proposed: [Sounding], scale: Scale) -> (List<Sounding>, List<Line>) {
+  require proposed.size > 0
+  claim result.0.has(proposed[0]) and every label in result.0 { proposed.has(label) }
+
+  var chosen: List<Sounding> = [proposed[0]], crowded = List<Line>()
+  var nearby = Nearby { radius: reach(scale) }
+  nearby.add(proposed[0])
+  for each in proposed[1..] {
+    if nearby.any_around(each, label => overlap(label, each, scale)) {
+      crowded.push(each.line)
+    } else {
+      chosen.push(each)
+      nearby.add(each)
+    }
+  }
+
+  (chosen, crowded)
 }
 
 // Returns the top of each shoal, and each sounding that has no shallower proposal within the
@@ -80,12 +103,16 @@ fn Nearby.add(edit self, point: Sounding) {
   @squares.get_or_insert(square_of(point, @radius), []).push(point)
 }
 
+// Tries each sounding that's within the radius, both east and north, and some that are farther.
+fn Nearby.any_around(self, point: Sounding, is_wanted: fn(Sounding) -> Bool) -> Bool {
+  block_around(square_of(point, @radius))
+    .any(square => { @squares.get(square) is some(filed) and filed.any(is_wanted) })
+}
+
 // Returns true if a sounding that was added is less than the radius away.
 fn Nearby.has_any(self, point: Sounding) -> Bool {
   limit = i128(@radius) * i128(@radius)
-  block_around(square_of(point, @radius)).any(square => {
-    @squares.get(square) is some(filed) and filed.any(each => squared_distance(point, each) < limit)
-  })
+  @any_around(point, each => squared_distance(point, each) < limit)
 }
 
 type Relief { shallowest: Sounding, deepest: Depth }
