@@ -355,3 +355,18 @@ test "a resumed draft is called saved just if both tables are the ones that it w
     expect second.wait_for_exit(5s) == 0 and saved_tables() == swapped_tables
   })
 }
+
+test "other columns may share a name, or be in another encoding" with scenarios {
+  with_survey(() => {
+    windows_1252: List<u8> = [0xe9]
+    contents = each(
+      concat(["x,y,depth,flag,flag\n0,0,2,a,b\n"]),
+      concat(["x,y,depth,remark\n0,0,2,", windows_1252, "pave\n"]),
+    )
+
+    write_file("survey.csv", contents)
+    program = start("survey.csv out", "1 of 1 printed")
+    program.type_text("qd")
+    expect program.wait_for_exit(5s) == 0
+  })
+}
