@@ -370,3 +370,26 @@ test "other columns may share a name, or be in another encoding" with scenarios 
     expect program.wait_for_exit(5s) == 0
   })
 }
+
+// The names are few, so that they repeat.
+data OtherColumn { name: u8, cell: List<u8>, position: u8 }
+
+test "no other column changes what's read, whatever it holds" (others: List<OtherColumn>)
+    with scenarios {
+  with_survey(() => {
+    var columns = [("x", "7"), ("y", "8"), ("depth", "9.5")].map(
+      ((name, cell)) => (concat([name]), concat([cell]))
+    )
+    for other in others.first_items(6) {
+      name = [concat([""]), concat(["flag"]), concat([" Flag"]), [0xb0], [0xe9]][other.name % 5]
+      cell = concat(["\"", other.cell.replace("\"", "\"\""), "\""])
+      columns.insert(other.position % (columns.size + 1), (name, cell))
+    }
+
+    (names, cells) = (columns.map(column => column.0), columns.map(column => column.1))
+    write_file("survey.csv", concat([names.join(","), "\n", cells.join(","), "\n"]))
+    program = start("survey.csv out", "1 of 1 printed")
+    program.type_text("qy")
+    expect program.wait_for_exit(5s) == 0 and saved_tables() == ("2,7,8,9.5,9.5", "")
+  })
+}
