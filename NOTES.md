@@ -17,7 +17,7 @@
 ## Other rules
 - Depths are rounded down to tenths of a meter in less than 21 m of water, to halves in less than 31 m, and otherwise to whole meters. A drying height is printed with a minus sign.
 - Positions and depths are kept to the millimeter, and further places are rounded down.
-- One bad row refuses the whole survey, as does a depth outside -9,000 to 12,000 m. Other columns are ignored.
+- One bad row refuses the whole survey, as does a depth outside -9,000 to 12,000 m. So does a second column named x, y or depth. Other columns are ignored, and needn't be UTF-8.
 - A character is 1.5 by 3 mm on paper. A label is centered on its sounding, and labels side by side stay a character apart.
 - The top of a shoal is proposed even within the spacing. It's the shallowest sounding in a block 4.5 mm square on paper, and more than the tolerance above another there. So a survey that's sparser than that has few crowded spots.
 - A spot is all the open soundings of one kind that share a nearest label. The worst hidden shallows come first, then crowded spots, and then referrals.

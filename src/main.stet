@@ -64,12 +64,14 @@ fn run_on_screen(edit app: App, folder: Storage) -> (ui.Ending, unix.SignalKind?
 
 // Returns the soundings, and the storage that's tied to them.
 fn read_survey(options: Options) -> (List<Sounding>, Storage) {
-  text = io.read_text(options.survey.path()) catch e {
+  contents = io.read(options.survey.path()) catch e {
     fail Failure { message: "can't read the survey: {e}" }
   }
 
+  // Other columns may be in any encoding. A stray byte in one that's used still refuses its row.
+  text = contents.utf8_lossy()
   soundings = survey.parse(text) catch e { fail Failure { message: "can't use the survey: {e}" } }
-  (soundings, Storage.new(options.folder.path(), text))
+  (soundings, Storage.new(options.folder.path(), contents))
 }
 
 // Keeps a second run from saving over this one's decisions.

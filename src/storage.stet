@@ -17,8 +17,8 @@ Saved is Json { is_saved = true }
 
 pub type Storage { pub readonly folder: Path, survey_sha256: Text }
 
-pub fn Storage.new(take folder: Path, survey_text: Str) -> Storage {
-  Storage { folder, survey_sha256: codec.hex(sha256.sha256(survey_text)) }
+pub fn Storage.new(take folder: Path, survey_file: [u8]) -> Storage {
+  Storage { folder, survey_sha256: codec.hex(sha256.sha256(survey_file)) }
 }
 
 pub table Problem | message: LogLine {

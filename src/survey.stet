@@ -6,6 +6,7 @@ import ./sounding { Coordinate, Depth, Line, Sounding }
 pub type Problem =
   | not_csv(csv.ParseError)
   | no_column(Text)
+  | repeated_column(Text)
   | not_a_number(line: Line, column: Text)
   | out_of_range(line: Line, column: Text)
   | empty
@@ -15,6 +16,7 @@ pub Problem is Shown {
     match self {
       :not_csv(reason) => "{reason}"
       :no_column(name) => "the first line has to name the columns x, y and depth, but has no {name}"
+      :repeated_column(name) => "the first line names more than one column {name}"
       :not_a_number(line, column) => "line {line}: {column} isn't a number of meters"
       :out_of_range(line, column) => "line {line}: no place on Earth has that {column}"
       :empty => "it has no soundings"
@@ -32,27 +34,36 @@ pub fn parse(text: Str) -> List<Sounding> {
   soundings
 }
 
+// The header is read as a plain row, since a named reader would refuse any name that's repeated.
 fn parse_rows(text: Str) -> List<Sounding> {
-  var rows = csv.named_reader(text, ','), soundings = List<Sounding>()
-  rows.rename_columns(name => name.trim().lower_ascii())
-  for name in ["x", "y", "depth"] {
-    if not rows.names.has(name) { fail Problem.no_column(name) }
-  }
+  var rows = csv.reader(text, ','), soundings = List<Sounding>()
+  _ = rows.next()
+  names: List<Text> = rows.row.map(name => name.trim().lower_ascii())
+  (east, north, down) = (column_of(names, "x"), column_of(names, "y"), column_of(names, "depth"))
 
   while rows.next() {
     line = rows.line
-    x = Coordinate.of(length_in(rows, "x")) else fail Problem.out_of_range(line, "x")
-    y = Coordinate.of(length_in(rows, "y")) else fail Problem.out_of_range(line, "y")
-    depth = Depth.of(length_in(rows, "depth")) else fail Problem.out_of_range(line, "depth")
+    if rows.row.size != names.size { fail csv.ParseError { line, kind: :wrong_cell_count } }
+    x = Coordinate.of(length_in(rows, east)) else fail Problem.out_of_range(line, "x")
+    y = Coordinate.of(length_in(rows, north)) else fail Problem.out_of_range(line, "y")
+    depth = Depth.of(length_in(rows, down)) else fail Problem.out_of_range(line, "depth")
     soundings.push(Sounding { line, x, y, depth })
   }
 
   soundings
 }
 
-fn length_in(rows: csv.Reader, column: Str) -> Int {
-  cell = rows.get(column) else panic("the header was checked")
-  meters.parse(cell.trim()) else fail Problem.not_a_number(rows.line, column)
+data Column { name: Str, position: Size }
+
+fn column_of(names: [Text], name: Str) -> Column {
+  position = names.find(name) else fail Problem.no_column(name)
+  if names[position + 1..].has(name) { fail Problem.repeated_column(name) }
+  Column { name, position }
+}
+
+fn length_in(rows: csv.Reader, column: Column) -> Int {
+  cell = rows.row[column.position]
+  meters.parse(cell.trim()) else fail Problem.not_a_number(rows.line, column.name)
 }
 
 // True of what `parse` returns, though that's only tested, since csv claims nothing of its lines.

@@ -29,6 +29,7 @@ test "a survey with a bad row is refused" {
   expect parse("x,y,depth\n1e9,2,3\n") fails Problem.out_of_range(2, "x")
   expect parse("x,y,depth\n2,-1e9,3\n") fails Problem.out_of_range(2, "y")
   expect parse("x,y,depth\n1,2\n") fails Problem.not_csv(_)
+  expect parse("x,y,depth\n1,2,3,5\n") fails Problem.not_csv(_)  // It may be a decimal comma.
 
   // These two would share a line.
   expect parse("x,y,depth\n1,2,3\r4,5,6\n") fails Problem.not_csv(_)
@@ -36,6 +37,8 @@ test "a survey with a bad row is refused" {
 
 // A z column is often a height, whose sign is the other way around.
 expect parse("x,y,z\n1,2,-3\n") fails Problem.no_column("depth")
+expect parse("") fails Problem.no_column("x")
+expect parse("x,y,depth,Depth\n1,2,3,4\n") fails Problem.repeated_column("depth")
 expect parse("x,y,depth\n") fails Problem.empty
 
 test "any soundings read back as they were written" (first: Sounding, rest: List<Sounding>) {
