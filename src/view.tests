@@ -218,3 +218,21 @@ test "a save that fails is offered again at quitting, even with no new decision"
   expect press(edit app, "w").contains("Not saved: ")
   expect press(edit app, "q").contains("Save the draft before quitting?")
 }
+
+// Returns the screen's text as if it had no line breaks.
+fn unwrapped(screen: Str) -> Text { screen.words().list().join(" ") }
+
+test "the warning about a swap, and a referral's note, can be read to the end" {
+  soundings = [
+    sounding_at(2, 0, 0, 13),
+    sounding_at(3, -40, 20, 10.1),
+    sounding_at(4, 40, 20, 10.2),
+    sounding_at(5, -40, -20, 10.3),
+    sounding_at(6, 40, -20, 10.4),
+  ]
+
+  note = "Possible wreck on the side scan, so run line 14 again before we print"
+  var app = App.new(Draft.new(soundings, Rules { spacing: 1 }))
+  screen = unwrapped(press(edit app, "r{note}\r"))
+  expect screen.contains(each("and loses a shallower depth.", note))
+}
