@@ -236,3 +236,32 @@ test "the warning about a swap, and a referral's note, can be read to the end" {
   screen = unwrapped(press(edit app, "r{note}\r"))
   expect screen.contains(each("and loses a shallower depth.", note))
 }
+
+type Columns = Int where 50 <= it <= 120
+type Words = Int where 0 <= it <= 20
+
+test "every sentence about a sounding is shown whole" (
+  points: List<Point>,
+  setup: Setup,
+  columns: Columns,
+  note_words: Words,
+) {
+  var app = App.new(Draft.new(survey_of(points), setup.rules))
+  app.decide(:refer("wreck ".repeat(note_words)))
+  app.decide(:swap)
+  for _ in 0..min(app.spots.size, 6) {
+    var session = ui.Session.new((columns, 24))
+    screen = unwrapped(render(edit session, edit app))
+    concern = app.chosen() else panic("the queue isn't empty")
+    sentences = [
+      wording.explanation(app.draft.value, concern),
+      wording.offer(app.draft.value, concern.sounding),
+      wording.source(app.draft.value, concern),
+    ]
+
+    for sentence in sentences { expect screen.contains(unwrapped(sentence)) }
+    if app.notice is some(:done(text) | :refused(text)) { expect screen.contains(text) }
+    expect screen.contains("u undo")  // The keys keep their place.
+    app.move(-1)
+  }
+}
