@@ -24,6 +24,7 @@
 - A sounding that's both crowded and hidden is shown as hidden.
 - A swap may drop a shallower depth, after a warning. That depth is then flagged like any other omitted point.
 - A referral covers its whole spot, and stays listed until it's withdrawn. If later edits settle one of its soundings, that's listed as `cleared`.
+- The screen shows up to five rows of a referral's note. concerns.csv has all of it.
 - Undo goes back only to the start of this run.
 - Quitting asks whether to save. Ctrl-C, a signal or a closed terminal saves any new decisions without asking, however long that takes, and no further signal cuts that save short. Only SIGKILL, or `kill -INT` twice while the screen is still busy, stops it sooner.
 - A draft keeps its options and its survey. Other options, a changed survey file, a damaged draft.json, a second run, or tables in the folder with no draft are refused with exit code 1.

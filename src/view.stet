@@ -23,7 +23,7 @@ pub fn show(edit app: App, folder: Storage) {
   })
 
   legend(app)
-  ui.column(height: :fixed(4), padding: (1, 0), () => question(app))
+  ui.column(height: :fit, padding: (1, 0), () => question(app))
   ui.row(() => {
     key_line(decision_keys(app))
     ui.spacer()
@@ -161,19 +161,25 @@ fn legend(app: App) {
   ui.styled_text(runs, wraps: false)
 }
 
+// A note can be any length, and mustn't push the map and the keys off the screen.
+const most_note_rows = 5
+
+// A sentence wraps, and an empty one keeps its row, so that the map seldom changes size.
 fn question(app: App) {
   if app.chosen() is some(concern) {
-    ui.label(wording.explanation(app.draft.value, concern), style: Style { bold: true })
-    ui.label(wording.offer(app.draft.value, concern.sounding))
-    ui.label(wording.source(app.draft.value, concern), style: muted)
+    ui.text(wording.explanation(app.draft.value, concern), style: Style { bold: true })
+    ui.text(wording.offer(app.draft.value, concern.sounding))
+    ui.column(height: :at_most(most_note_rows), () => {
+      ui.text(wording.source(app.draft.value, concern), style: muted)
+    })
   } else {
-    ui.label("Nothing is left to ask about.", style: Style { bold: true })
+    ui.text("Nothing is left to ask about.", style: Style { bold: true })
   }
 
   match app.notice {
-    some(:done(text)) => ui.label(text, style: Style { color: :green })
-    some(:refused(text)) => ui.label(text, style: Style { color: :red, bold: true })
-    none => {}
+    some(:done(text)) => ui.text(text, style: Style { color: :green })
+    some(:refused(text)) => ui.text(text, style: Style { color: :red, bold: true })
+    none => ui.text("")
   }
 }
 

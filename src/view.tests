@@ -144,7 +144,8 @@ test "whatever is pressed, the queue is the draft's and the choice is in it" (ch
 fn question_rows(edit session: ui.Session, edit app: App) -> (Text, Text) {
   screen = render(edit session, edit app)
   rows = screen.lines()
-  (rows[18].trim(), rows[20].trim())
+  legend = rows.find_where(row => row.contains("north is up")) else panic("there's no legend")
+  (rows[legend + 1].trim(), rows[legend + 3].trim())
 }
 
 fn check_whole_queue(current: Draft, expected: Model) {
@@ -264,4 +265,9 @@ test "every sentence about a sounding is shown whole" (
     expect screen.contains("u undo")  // The keys keep their place.
     app.move(-1)
   }
+}
+
+test "a very long note leaves room for the map, the notice and the keys" {
+  screen = screen_after("r{"wreck ".repeat(200)}\rpk")
+  expect screen.contains("[5.0]") and screen.contains("already been") and screen.contains("u undo")
 }
