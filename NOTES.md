@@ -4,6 +4,9 @@
 - **Is an omitted point compared with its neighbor's measured depth, or with the rounded figure?** The measured depth is used. The figure is never deeper than that, so this flags all that the other reading would, and a few more.
 - **May a flag be dismissed?** The spec says "always flagged", so a hidden shallow can only be printed or referred, and a referred one stays in the list of concerns. A crowded spot may be kept as it is, though the spec names only swap, add and refer.
 - **What does a survey look like?** The spec gives no format. It's a CSV of projected meters, with depth positive downward.
+- **Should a survey that only looks wrong be refused?** These are all taken as they stand, since a good survey could look the same. One in degrees becomes a single label, with nothing to ask. A "no data" mark of -999 or 9999 is printed as a depth. A file that's cut off in its last number, with no final line break, has that number read as far as it goes.
+- **Should a sparse survey have crowded spots?** One that's sounded every 50 m has almost none at 1:10,000, since shoals are looked for in blocks of 45 m. Its hidden shallows are all flagged. The block could grow with the distance between soundings.
+- **What if the folder is moved or deleted while it's open?** A save then fails until a folder of that name is back. A second run can start a draft under that name, and the first run's next save replaces it without warning. Refusing that save would lose the first run's decisions instead, unless they went to another folder.
 
 ## Rules that must always hold
 1. Every printed depth is one that was measured, at the place where it was measured.
@@ -23,7 +26,7 @@
 - A spot is all the open soundings of one kind that share a nearest label. The worst hidden shallows come first, then crowded spots, and then referrals.
 - A sounding that's both crowded and hidden is shown as hidden.
 - A swap may drop a shallower depth, after a warning. That depth is then flagged like any other omitted point.
-- A referral covers its whole spot, and stays listed until it's withdrawn. If later edits settle one of its soundings, that's listed as `cleared`.
+- A referral covers its whole spot, and stays listed until it's withdrawn. If later edits settle one of its soundings, that's listed as `cleared`. If they make one a hidden shallow, it's listed as one, but stays referred and isn't counted as open.
 - The screen shows up to five rows of a referral's note. concerns.csv has all of it.
 - Undo goes back only to the start of this run.
 - Quitting asks whether to save. Ctrl-C, a signal or a closed terminal saves any new decisions without asking, however long that takes, and no further signal cuts that save short. Only SIGKILL, or `kill -INT` twice while the screen is still busy, stops it sooner.

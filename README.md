@@ -58,7 +58,9 @@ The proofs begin once the survey has been read into numbers, and end before anyt
 - Which decisions are accepted, which labels a swap drops, undo, the order of the queue, and that it flags nothing else as a hidden shallow. These use the same model.
 - That a label's text is its charted depth and has the expected number of characters. This is tried for every figure that can be printed.
 - The spacing of the first selection, and finding shoals and crowded spots.
-- That each key does what it says, that the arrows bring every concern onto the screen, and the map.
+- That each key does what it says, that the arrows bring every concern onto the screen, that its sentences are shown whole, and the map.
+- That Ctrl-C, a signal or a closed terminal saves the decisions, even if another follows.
+- That a resumed draft is called saved only if the folder has its own tables.
 - Writing and reading the folder's files. `stet test --thorough` tries every single fault that the simulator has for a small save, and a kill, a power cut, a failing disk and a signal at each of its steps in the whole program. It doesn't try every combination of faults.
 
 test/large_survey.py runs the built program on a million soundings, and checks the saved files with its own arithmetic. test/survey_shapes.py times it on long, bent and sparse surveys.
