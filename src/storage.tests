@@ -90,7 +90,8 @@ fn check_save_amid_faults(except: [sim.FaultKind] = [], replay: Str = "") {
     },
   )
 
-  resumed = drafts.find_where(each => each.choices() == loaded()) else panic("the draft is lost")
+  choices = loaded()
+  resumed = drafts.find_where(each => each.choices() == choices) else panic("the draft is lost")
   if has_both_tables() { expect holds(selection_file, tables[resumed].0) }
   if Log.lines.has("saved") { expect resumed == 1 }
   if Log.lines.last() == "saved" { expect has_both_tables() }
