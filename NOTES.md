@@ -1,11 +1,6 @@
 # Notes
 
 ## Open questions about the spec
-- **Is an omitted point compared with its neighbor's measured depth, or with the rounded figure?** The measured depth is used. The figure is never deeper than that, so this flags all that the other reading would, and a few more.
-- **May a flag be dismissed?** The spec says "always flagged", so a hidden shallow can only be printed or referred, and a referred one stays in the list of concerns. A crowded spot may be kept as it is, though the spec names only swap, add and refer.
-- **What does a survey look like?** The spec gives no format. It's a CSV of projected meters, with depth positive downward.
-- **Should a survey that only looks wrong be refused?** These are all taken as they stand, since a good survey could look the same. One in degrees becomes a single label, with nothing to ask. A "no data" mark of -999 or 9999 is printed as a depth. A file that's cut off in its last number, with no final line break, has that number read as far as it goes.
-- **Should a sparse survey have crowded spots?** One that's sounded every 50 m has almost none at 1:10,000, since shoals are looked for in blocks of 45 m. Its hidden shallows are all flagged. The block could grow with the distance between soundings.
 - **What if the folder is moved or deleted while it's open?** A save then fails until a folder of that name is back. A second run can start a draft under that name, and the first run's next save replaces it without warning. Refusing that save would lose the first run's decisions instead, unless they went to another folder.
 
 ## Rules that must always hold
@@ -18,11 +13,19 @@
 7. No decision or undo changes the survey or the tolerance.
 
 ## Other rules
+The owner has settled these:
+- The tolerance runs from the neighbor's measured depth, and not from its rounded figure.
+- A hidden shallow can't be dismissed, only printed or referred. A crowded spot may be kept as it is.
+- A survey is a CSV of projected meters, with depth positive downward.
+- A survey in degrees, one with "no data" marks other than -999 and 9999, and one that's cut off in its last number are taken as they stand. README.md must warn of all three.
+- A sparse survey may have few crowded spots.
+
+The rest:
 - Depths are rounded down to tenths of a meter in less than 21 m of water, to halves in less than 31 m, and otherwise to whole meters. A drying height is printed with a minus sign.
 - Positions and depths are kept to the millimeter, and further places are rounded down.
 - One bad row refuses the whole survey, as does a depth outside -9,000 to 12,000 m. So does a second column named x, y or depth. Other columns are ignored, and needn't be UTF-8.
 - A character is 1.5 by 3 mm on paper. A label is centered on its sounding, and labels side by side stay a character apart.
-- The top of a shoal is proposed even within the spacing. It's the shallowest sounding in a block 4.5 mm square on paper, and more than the tolerance above another there. So a survey that's sparser than that has few crowded spots.
+- The top of a shoal is proposed even within the spacing. It's the shallowest sounding in a block 4.5 mm square on paper, and more than the tolerance above another there.
 - A spot is all the open soundings of one kind that share a nearest label. The worst hidden shallows come first, then crowded spots, and then referrals.
 - A sounding that's both crowded and hidden is shown as hidden.
 - A swap may drop a shallower depth, after a warning. That depth is then flagged like any other omitted point.

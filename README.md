@@ -12,6 +12,11 @@ Thins a dense depth survey into readable chart numbers. It makes a first selecti
 
 The survey is a CSV file with the columns `x`, `y` and `depth`, in meters. x runs east and y north, so project latitudes and longitudes first. Depth is positive downward, and a drying height is negative. The draft is saved in the folder, and the same command carries on from it.
 
+**Check the survey first.** These mistakes can't be told from a good survey, so they're taken as they stand, with no warning:
+- Positions in degrees are read as meters. The chart then has a single label, and may have nothing to ask.
+- A "no data" mark that could be a depth, such as -99, 0 or 999, is taken for one. It can be printed, and push a real rock off the chart.
+- If the file is cut off in its last number, that's read as far as it goes, so 12.5 may become 1.
+
 | Option | Default | Sets |
 |-|-|-|
 | `--scale N` | 10000 | The chart's scale, 1:N |
