@@ -393,3 +393,24 @@ test "no other column changes what's read, whatever it holds" (others: List<Othe
     expect program.wait_for_exit(5s) == 0 and saved_tables() == ("2,7,8,9.5,9.5", "")
   })
 }
+
+test "a survey with a \"no data\" mark is refused, and nothing is saved" with scenarios {
+  with_survey(() => {
+    (rows, line) =
+      each(("0,0,-999\n10,0,0.4\n300,0,12", "line 2"), ("0,0,12\n300,0,9.999e3", "line 3"))
+    write_file("survey.csv", "x,y,depth\n{rows}\n")
+    refused = run_command("survey.csv out")
+    expect refused.exit_code == 1
+    expect refused.stderr.contains(line) and refused.stderr.contains("no data")
+    expect saved_files().all(file => file is none)
+  })
+}
+
+test "the marks are fine as positions, and so are the depths beside them" with scenarios {
+  with_survey(() => {
+    write_file("survey.csv", "x,y,depth\n-999,9999,12\n300,0,9998\n600,0,-998.9\n")
+    program = start("survey.csv out", "3 of 3 printed")
+    program.type_text("qd")
+    expect program.wait_for_exit(5s) == 0
+  })
+}
