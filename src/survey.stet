@@ -29,6 +29,11 @@ pub Problem is Shown {
 pub fn parse(text: Str) -> List<Sounding> {
   claim if succeeds { result.size > 0 }
 
+  // **No "no data" mark is taken for a measurement.**
+  claim if succeeds {
+    every each in result { each.depth != -999_000 and each.depth != 9_999_000 }
+  }
+
   soundings = parse_rows(text) catch csv.ParseError(reason) { fail Problem.not_csv(reason) }
   if soundings.is_empty() { fail Problem.empty }
   soundings

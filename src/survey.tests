@@ -54,3 +54,23 @@ test "any soundings read back as they were written" (first: Sounding, rest: List
 test "no text makes the reader panic" (body: Text) {
   _ = parse("x,y,depth\n{body}") catch _ { [] }
 }
+
+type Shift = Int where 0 <= it <= 5
+
+test "a mark is refused however it's spelled, and a depth a millimeter from it isn't" (
+  shift: Shift,
+  zeros: Shift,
+) {
+  (mark, offset) = (each(-999_000, 9_999_000), each(-1, 0, 1))
+  sign = if mark < 0 { "-" } else { each("", "+") }
+  (digits, padding) = ("{(mark + offset).abs()}", "0".repeat(zeros))
+  number =
+    "{sign}{padding}{digits[..digits.size - shift]}.{digits[digits.size - shift..]}{padding}0"
+  text = "x,y,depth\n0,0,1\n0,0,{each("", " ")}{number}e{shift - 3}\n"
+  outcome = ("{parse(text)[1].depth}") catch e { "{e}" }
+  if offset == 0 {
+    expect outcome.starts_with("line 3: ") and outcome.contains("\"no data\" mark")
+  } else {
+    expect outcome == "{mark + offset}"
+  }
+}
