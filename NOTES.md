@@ -1,6 +1,7 @@
 # Notes
 
 ## Open questions about the spec
+- **Is 9999.0004 a "no data" mark?** It's refused as one, and so is -998.9996. A depth is judged once it's rounded down to the millimeter, since those would be saved as 9999 and -999.
 - **What if the folder is moved or deleted while it's open?** A save then fails until a folder of that name is back. A second run can start a draft under that name, and the first run's next save replaces it without warning. Refusing that save would lose the first run's decisions instead, unless they went to another folder.
 
 ## Rules that must always hold
@@ -24,6 +25,7 @@ The rest:
 - Depths are rounded down to tenths of a meter in less than 21 m of water, to halves in less than 31 m, and otherwise to whole meters. A drying height is printed with a minus sign.
 - Positions and depths are kept to the millimeter, and further places are rounded down.
 - One bad row refuses the whole survey, as does a depth outside -9,000 to 12,000 m. So does a second column named x, y or depth. Other columns are ignored, and needn't be UTF-8.
+- A depth that comes to -999 or 9999 m is a bad row, even in a survey that already has a draft. The exit code is 1, and the message gives the line and says that it looks like a "no data" mark. Those values are fine as x or y.
 - A character is 1.5 by 3 mm on paper. A label is centered on its sounding, and labels side by side stay a character apart.
 - The top of a shoal is proposed even within the spacing. It's the shallowest sounding in a block 4.5 mm square on paper, and more than the tolerance above another there.
 - A spot is all the open soundings of one kind that share a nearest label. The worst hidden shallows come first, then crowded spots, and then referrals.

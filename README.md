@@ -12,9 +12,9 @@ Thins a dense depth survey into readable chart numbers. It makes a first selecti
 
 The survey is a CSV file with the columns `x`, `y` and `depth`, in meters. x runs east and y north, so project latitudes and longitudes first. Depth is positive downward, and a drying height is negative. The draft is saved in the folder, and the same command carries on from it.
 
-**Check the survey first.** These mistakes can't be told from a good survey, so they're taken as they stand, with no warning:
+**Check the survey first.** A depth of -999 or 9999 is refused as a "no data" mark, with its line. These other mistakes can't be told from a good survey, so they're taken as they stand, with no warning:
 - Positions in degrees are read as meters. The chart then has a single label, and may have nothing to ask.
-- A "no data" mark that could be a depth, such as -99, 0 or 999, is taken for one. It can be printed, and push a real rock off the chart.
+- Any other "no data" mark that could be a depth, such as -99, 0 or 999, is taken for one. It can be printed, and push a real rock off the chart.
 - If the file is cut off in its last number, that's read as far as it goes, so 12.5 may become 1.
 
 | Option | Default | Sets |
@@ -55,10 +55,10 @@ The first selection is also proved to pick the survey's least depth. That all it
 
 A draft that's resumed from the text of its `draft.json` is proved to have the rules, labels, crowded soundings and referrals that were saved. That supposes that no two soundings share a line of the survey. This, and that a saved draft is accepted at all, are only tested.
 
-The proofs begin once the survey has been read into numbers, and end before anything is drawn or put in a file.
+A survey that's accepted is proved to have no depth of -999 or 9999 m. The other proofs begin once the survey has been read into numbers, and end before anything is drawn or put in a file.
 
 ## What's only tested
-- Reading the survey, and rounding it down to the millimeter.
+- Reading the survey, rounding it down to the millimeter, and what's said of a bad row.
 - The two saved tables. Every cell is compared with a plain model (src/model.tests), after generated decisions and under several scales and tolerances.
 - Which decisions are accepted, which labels a swap drops, undo, the order of the queue, and that it flags nothing else as a hidden shallow. These use the same model.
 - That a label's text is its charted depth and has the expected number of characters. This is tried for every figure that can be printed.

@@ -142,12 +142,14 @@ test "a draft that doesn't fit is refused, and left as it was" with scenarios {
       ("--scale 9000", "made with"),
       ("--spacing 13", "made with"),
       ("", "survey has been changed"),
+      ("", "no data"),
       ("", "damaged"),
       ("", "isn't part of a draft"),
     )
 
     match expected {
       "survey has been changed" => write_file("survey.csv", slope.replace("90,5", "90,1"))
+      "no data" => write_file("survey.csv", slope.replace("90,5", "90,9999"))
       "damaged" => write_file("out/draft.json", "")
       "isn't part of a draft" => scenarios.remove_file("out/draft.json")
       else => {}

@@ -9,6 +9,7 @@ pub type Problem =
   | repeated_column(Text)
   | not_a_number(line: Line, column: Text)
   | out_of_range(line: Line, column: Text)
+  | no_data_mark(line: Line)
   | empty
 
 pub Problem is Shown {
@@ -19,6 +20,7 @@ pub Problem is Shown {
       :repeated_column(name) => "the first line names more than one column {name}"
       :not_a_number(line, column) => "line {line}: {column} isn't a number of meters"
       :out_of_range(line, column) => "line {line}: no place on Earth has that {column}"
+      :no_data_mark(line) => "line {line}: that depth looks like a \"no data\" mark"
       :empty => "it has no soundings"
     }
   }
@@ -39,6 +41,9 @@ pub fn parse(text: Str) -> List<Sounding> {
   soundings
 }
 
+// What some programs write where they have no depth, in millimeters.
+const no_data_marks = [-999_000, 9_999_000]
+
 // The header is read as a plain row, since a named reader would refuse any name that's repeated.
 fn parse_rows(text: Str) -> List<Sounding> {
   var rows = csv.reader(text, ','), soundings = List<Sounding>()
@@ -52,6 +57,7 @@ fn parse_rows(text: Str) -> List<Sounding> {
     x = Coordinate.of(length_in(rows, east)) else fail Problem.out_of_range(line, "x")
     y = Coordinate.of(length_in(rows, north)) else fail Problem.out_of_range(line, "y")
     depth = Depth.of(length_in(rows, down)) else fail Problem.out_of_range(line, "depth")
+    if no_data_marks.has(depth) { fail Problem.no_data_mark(line) }
     soundings.push(Sounding { line, x, y, depth })
   }
 

@@ -41,6 +41,11 @@ expect parse("") fails Problem.no_column("x")
 expect parse("x,y,depth,Depth\n1,2,3,4\n") fails Problem.repeated_column("depth")
 expect parse("x,y,depth\n") fails Problem.empty
 
+// A depth is judged as it's kept, to the millimeter.
+expect parse(
+  "x,y,depth\n1,2,{each("-999", "9999", "9999.0004", "-998.9996")}\n"
+) fails Problem.no_data_mark(2)
+
 test "any soundings read back as they were written" (first: Sounding, rest: List<Sounding>) {
   var text = "x,y,depth\n", expected = List<Sounding>()
   for index, each in [first] + rest {
@@ -48,7 +53,11 @@ test "any soundings read back as they were written" (first: Sounding, rest: List
     expected.push(Sounding { ..each, line: index + 2 })
   }
 
-  expect parse(text) == expected
+  if expected.first_where(each => each.depth is -999_000 | 9_999_000) is some(marked) {
+    expect parse(text) fails Problem.no_data_mark(line) and line == marked.line
+  } else {
+    expect parse(text) == expected
+  }
 }
 
 test "no text makes the reader panic" (body: Text) {
