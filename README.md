@@ -51,7 +51,7 @@ For every survey, after any decisions, and in a draft that was resumed from an e
 - Adding drops no label, and keeping, referring or withdrawing changes none.
 - A decision is marked as unsaved until a save of the draft has reported success.
 
-The first selection is also proved to pick the survey's least depth. That all its picks fit on the chart is checked on every run. A `--scale` or `--tolerance` that's given is proved never to be ignored.
+The first selection is also proved to print the survey's least depth. A `--scale` or `--tolerance` that's given is proved never to be ignored.
 
 A draft that's resumed from the text of its `draft.json` is proved to have the rules, labels, crowded soundings and referrals that were saved. That supposes that no two soundings share a line of the survey. This, and that a saved draft is accepted at all, are only tested.
 

@@ -24,25 +24,41 @@ pub fn first_selection(survey: [Sounding], rules: Rules) -> Selection {
   in_order = chosen.sorted_by(label => (label.x, label.y))
   for at, label in in_order {
     invariant every done in in_order[..at] { placed.printed.has(done) }
+    invariant placed.scale == rules.scale and every each in placed.printed { in_order.has(each) }
 
-    if not placed.add(label) { panic("collisions have been settled") }
+    // It's proved to be printed, since the chosen labels leave each other room.
+    _ = placed.add(label)
   }
 
   Selection { labels: placed, crowded }
+}
+
+spec fn leave_room(chosen: [Sounding], scale: Scale) -> Bool {
+  every a in chosen {
+    every b in chosen { a == b or not overlap(a, b, scale) }
+  }
 }
 
 // Gives each proposal room in its turn. Returns those that got it, and the lines of the others.
 fn settle_collisions(proposed: [Sounding], scale: Scale) -> (List<Sounding>, List<Line>) {
   require proposed.size > 0
   claim result.0.has(proposed[0]) and every label in result.0 { proposed.has(label) }
+  claim leave_room(result.0, scale)
 
   var chosen: List<Sounding> = [proposed[0]], crowded = List<Line>()
   var nearby = Nearby { radius: reach(scale) }
   nearby.add(proposed[0])
   for each in proposed[1..] {
+    invariant nearby.radius == reach(scale) and every label in chosen { nearby.holds(label) }
+    invariant leave_room(chosen, scale)
+
     if nearby.any_around(each, label => overlap(label, each, scale)) {
       crowded.push(each.line)
     } else {
+      prove every label in chosen { not overlap(label, each, scale) } by {
+        is_in_block(label, each, reach(scale))
+      }
+
       chosen.push(each)
       nearby.add(each)
     }
@@ -96,8 +112,28 @@ fn block_around(square: Square) -> [Square; 9] {
   ]
 }
 
+// A block holds all that's within a square's width of any point in its middle square.
+proof fn is_in_block(other: Sounding, point: Sounding, side: Int) {
+  require side > 0
+  claim if (other.x - point.x).abs() <= side and (other.y - point.y).abs() <= side {
+    block_around(square_of(point, side)).has(square_of(other, side))
+  }
+
+  is_next_to(other.x, point.x, side)
+  is_next_to(other.y, point.y, side)
+}
+
+proof fn is_next_to(a: Int, b: Int, side: Int) {
+  require side > 0
+  claim if (a - b).abs() <= side { (a.floor_div(side) - b.floor_div(side)).abs() <= 1 }
+}
+
 // Soundings, filed under squares as wide as the radius.
 type Nearby { radius: Int, squares: Map<Square, List<Sounding>> = Map() }
+
+spec fn Nearby.holds(self, point: Sounding) -> Bool {
+  @radius > 0 and @squares.get(square_of(point, @radius)) is some(filed) and filed.has(point)
+}
 
 fn Nearby.add(edit self, point: Sounding) {
   @squares.get_or_insert(square_of(point, @radius), []).push(point)

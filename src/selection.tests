@@ -1,5 +1,5 @@
 import ./rules { Spacing }
-import ./samples { Point, Setup, seabed_with, survey_of }
+import ./samples { Point, Setup, seabed_with, sounding_at, survey_of }
 
 fn shoals(selection: Selection) -> List<Depth> {
   selection.labels.printed.map(label => label.depth).filter(depth => depth < 10_000)
@@ -20,6 +20,12 @@ test "of two rocks whose labels collide, the deeper is crowded out" {
   selection = first_selection(survey, Rules {})
   expect shoals(selection) == [2000]
   expect selection.crowded == survey.filter(each => each.depth == 3000).map(each => each.line)
+}
+
+test "the shallowest point of all keeps its room" {
+  rocks = [sounding_at(2, 0, 0, 2), sounding_at(3, 40, 0, 3), sounding_at(4, 50, 0, 10)]
+  selection = first_selection(rocks, Rules {})
+  expect selection.labels.printed == [rocks[0]] and selection.crowded == [3]
 }
 
 test "a bump within the tolerance isn't a shoal" {
