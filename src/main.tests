@@ -1,8 +1,9 @@
 // These tests run the real main on a simulated machine, with a terminal.
+import io
 import sim
 import extra/tui
 import server/scenarios {
-  HostProcess, becomes_true, read_file, run_command, start_command, write_file,
+  HostProcess, becomes_true, main_host, read_file, run_command, start_command, write_file,
 }
 
 // At the usual scale, the 5 is omitted, and is nearest to the 9.
@@ -128,8 +129,10 @@ test "if that last save fails, it says so" with scenarios {
   })
 }
 
-fn saved_files() -> List<Text?> {
-  ["draft.json", "selection.csv", "concerns.csv"].map(name => read_file("out/{name}"))
+const file_names = ["draft.json", "selection.csv", "concerns.csv"]
+
+fn saved_files(folder: Str = "out") -> List<Text?> {
+  file_names.map(name => read_file("{folder}/{name}"))
 }
 
 test "a draft that doesn't fit is refused, and left as it was" with scenarios {
@@ -414,5 +417,95 @@ test "the marks are fine as positions, and so are the depths beside them" with s
     program = start("survey.csv out", "3 of 3 printed")
     program.type_text("qd")
     expect program.wait_for_exit(5s) == 0
+  })
+}
+
+// The 2 is printed, and crowds out the 3.
+const rocks = "x,y,depth\n0,0,2\n40,0,3\n50,0,10\n"
+
+fn with_rocks(steps: fn()) {
+  with_survey(() => {
+    write_file("survey.csv", rocks)
+    steps()
+  })
+}
+
+fn rename(from: Path, to: Path) { main_host().run_function(() => io.rename(from, to)) }
+
+fn has_name(path: Path) -> Bool { main_host().run_function(() => io.exists(path)) }
+
+fn open_and_refer(note: Str) -> HostProcess {
+  program = start("survey.csv out", "1 open")
+  press(program, "r{note}\r", "0 open, 1 referred")
+  program
+}
+
+fn shows_saved(program: HostProcess) -> Bool {
+  screen(program).contains(" saved") and not screen(program).contains("not saved")
+}
+
+// A row with a minus sign has quotes around its cells.
+fn has_open_rock(folder: Str) -> Bool {
+  read_file("{folder}/concerns.csv") is some(listed)
+    and listed.replace("\"", "").lines()[1..] == ["3,40,0,3,crowded,2,2,-1,1,open,"]
+}
+
+fn check_resumes(folder: Str, note: Str) {
+  program = start("survey.csv {folder}", "Note: {note}")
+  expect screen(program).contains("0 open, 1 referred") and shows_saved(program)
+  program.type_text("q")
+  expect program.wait_for_exit(5s) == 0
+}
+
+// Returns a run that hasn't saved, and whose folder's name has gone to another draft.
+fn displaced_run() -> HostProcess {
+  first = open_and_refer("first")
+  rename("out", "old")
+  second = open_and_refer("second")
+  second.type_text("qy")
+  expect second.wait_for_exit(5s) == 0
+  first
+}
+
+test "a save leaves another draft alone, and goes to a new folder each time" with scenarios {
+  with_rocks(() => {
+    first = displaced_run()
+    others = saved_files()
+    press(first, "w", "Saved")
+    expect saved_files() == others
+    expect screen(first).contains("rescued-1") and shows_saved(first)
+    check_resumes("out/rescued-1", "first")
+
+    rescued = saved_files("out/rescued-1")
+    press(first, "x", "1 open")
+    first.type_text("\x03")
+    expect first.wait_for_exit(10s) == 130 and first.stderr().contains("out/rescued-2")
+    expect has_open_rock("out/rescued-2")
+    expect saved_files() == others and saved_files("out/rescued-1") == rescued
+  })
+}
+
+test "a folder that's gone is made again" with scenarios {
+  with_rocks(() => {
+    program = open_and_refer("first")
+    rename("out", "old")
+    program.type_text("\x03")
+    expect program.wait_for_exit(10s) == 130 and not has_name("out/rescued-1")
+    check_resumes("out", "first")
+  })
+}
+
+test "a draft is still the run's own after an edit to a table, and a rename and back"
+    with scenarios {
+  with_rocks(() => {
+    program = start("survey.csv out", "1 of 3 printed")
+    press(program, "w", "Saved")
+    expect has_open_rock("out")
+    write_file("out/selection.csv", "")
+    rename("out", "old")
+    rename("old", "out")
+    press(program, "k", "Kept")
+    press(program, "w", "Saved")
+    expect saved_tables() == ("2,0,0,2,2.0", "") and not has_name("out/rescued-1")
   })
 }
