@@ -509,3 +509,126 @@ test "a draft is still the run's own after an edit to a table, and a rename and 
     expect saved_tables() == ("2,0,0,2,2.0", "") and not has_name("out/rescued-1")
   })
 }
+
+// What may happen while a draft is open.
+type Event =
+  | saved
+  | moved_away
+  | moved_back
+  | other_draft_saved
+  | draft_damaged
+  | draft_removed
+  | first_save_put_back
+  | table_edited
+  | rescue_name_taken
+
+fn all_files() -> Map<Text, List<u8>> { main_host().edit_disk(disk => copy disk.files) }
+
+// Follows one run from outside, and says where its saves belong.
+type Watch {
+  program: HostProcess,
+  // What the run has opened and written as out/draft.json, in order.
+  drafts: List<Text>,
+  notes: Size = 0,
+  moves: Size = 0,
+}
+
+fn Watch.next_folder(self) -> Text {
+  found = read_file("out/draft.json")
+  if found is none or found == @drafts.last() { return "out" }
+  var number = 1
+  while has_name("out/rescued-{number}") { number += 1 }
+  "out/rescued-{number}"
+}
+
+// Makes a new decision, and checks what the save does to the whole disk. Returns its folder.
+fn Watch.check_save(edit self, save: fn(HostProcess)) -> Text {
+  @notes += 1
+  note = "note {@notes}."
+  press(@program, "xr{note}\r", "Note: {note}")
+  (folder, before) = (@next_folder(), all_files())
+  save(@program)
+
+  written = file_names.map(name => "{folder}/{name}")
+  after = all_files()
+  for path, contents in before { expect written.has(path) or after.get(path) == contents }
+  expect Set.of(after.keys()) == Set.of(before.keys() + written)
+  [some(draft), some(selection), some(listed)] = saved_files(folder) else panic("a file is missing")
+  expect draft.contains(note) and listed.contains(note) and selection.ends_with("\n2,0,0,2,2.0\n")
+  if folder == "out" { @drafts.push(draft) }
+  folder
+}
+
+fn Watch.play(edit self, event: Event, other_draft: [Text?]) {
+  match event {
+    :saved => {
+      folder = @check_save(program => press(program, "w", "Saved"))
+      expect shows_saved(@program) and names_if_rescued(screen(@program), folder)
+    }
+    :moved_away => if has_name("out") {
+      @moves += 1
+      rename("out", "./old-{@moves}")
+    }
+    :moved_back => if @moves > 0 {
+      main_host().run_function(() => io.remove_tree("out"))
+      rename("./old-{@moves}", "out")
+      @moves -= 1
+    }
+    :other_draft_saved => for at, name in file_names {
+      write_file("out/{name}", other_draft[at] else panic("it was saved"))
+    }
+    :draft_damaged => write_file("out/draft.json", "")
+    :draft_removed => scenarios.remove_file("out/draft.json")
+    :first_save_put_back => if @drafts.first() is some(text) { write_file("out/draft.json", text) }
+    :table_edited => write_file("out/selection.csv", "mine")
+    :rescue_name_taken => if not has_name("out/rescued-2") { write_file("out/rescued-2", "mine") }
+  }
+}
+
+fn names_if_rescued(text: Str, folder: Str) -> Bool {
+  if folder.strip_prefix("out/") is some(name) {
+    text.contains(name)
+  } else {
+    not text.contains("rescued")
+  }
+}
+
+fn exit_code_after(way: Stop?) -> Int {
+  match way {
+    none => 0
+    some(:ctrl_c | :closed_terminal | :interrupt) => 130
+    some(:terminate) => 143
+    some(:hang_up) => 129
+    some(:quit) => 131
+  }
+}
+
+test "whatever happens to the folder, a save can be resumed, and replaces no draft but its own" (
+  is_resumed: Bool,
+  events: List<Event>,
+  way: Stop?,
+) with scenarios {
+  with_rocks(() => {
+    other = open_and_refer("other")
+    other.type_text("qy")
+    expect other.wait_for_exit(5s) == 0
+    other_draft = saved_files()
+
+    rename("out", "elsewhere")
+    opened = (other_draft[0] else panic("it was saved")).replace("\"other\"", " \"by hand\" ")
+    if is_resumed { write_file("out/draft.json", opened) }
+    var watch = Watch {
+      program: start("survey.csv out", "1 of 3 printed"),
+      drafts: if is_resumed { [opened] } else { [] },
+    }
+
+    for event in events.first_items(10) { watch.play(event, other_draft) }
+    folder = watch.check_save(program => {
+      if way is some(unasked) { stop(program, unasked) } else { program.type_text("qy") }
+      expect program.wait_for_exit(10s) == exit_code_after(way)
+    })
+
+    expect names_if_rescued(watch.program.stderr(), folder)
+    check_resumes(folder, "note {watch.notes}.")
+  })
+}
