@@ -2,7 +2,7 @@
 
 ## Open questions about the spec
 - **Is 9999.0004 a "no data" mark?** It's refused as one, and so is -998.9996. A depth is judged once it's rounded down to the millimeter, since those would be saved as 9999 and -999.
-- **What if the folder is moved or deleted while it's open?** A save then fails until a folder of that name is back. A second run can start a draft under that name, and the first run's next save replaces it without warning. Refusing that save would lose the first run's decisions instead, unless they went to another folder.
+- **Is an earlier draft.json of this run's still its own, if it's put back?** No. Once the run has saved in the folder, only what it last wrote there counts, even against the one that it opened. So a backup that's restored meanwhile is kept, and the save goes to a `rescued-` folder.
 
 ## Rules that must always hold
 1. Every printed depth is one that was measured, at the place where it was measured.
@@ -12,6 +12,8 @@
 5. The shallowest point of the survey is always in the first selection.
 6. A saved selection always comes with its own list of concerns, and my decisions are there when I come back.
 7. No decision or undo changes the survey or the tolerance.
+8. A save never replaces a draft that this run didn't open or write.
+9. Whatever happened to the folder's name, my decisions are saved somewhere that I can resume from, or I'm told that they weren't.
 
 ## Other rules
 The owner has settled these:
@@ -37,4 +39,9 @@ The rest:
 - Quitting asks whether to save. Ctrl-C, a signal or a closed terminal saves any new decisions without asking, however long that takes, and no further signal cuts that save short. Only SIGKILL, or `kill -INT` twice while the screen is still busy, stops it sooner.
 - A draft keeps its options and its survey. Other options, a changed survey file, a damaged draft.json, a second run, or tables in the folder with no draft are refused with exit code 1.
 - A save replaces both tables, so edits made to them by hand are lost. One that's cut short may leave no selection.csv until the next save.
+- Every way of saving makes the folder again if it's gone. If the folder has a draft.json other than the one that this run opened or last wrote there, its files are left alone, and all three are saved in a new folder inside it: `rescued-1`, or the first such number that's free. That counts as saved, with the usual exit code.
+- Drafts are told apart by the bytes of draft.json. One that's damaged, or that the program isn't allowed to read, counts as another's. One that this run's failed save left is its own. With no draft.json, any tables in the folder are replaced.
+- If the last save was a rescue, standard error names its folder when the program ends, even if it was made earlier with `w`. A rescue that fails may leave its folder unfinished, and the next one takes a new number.
+- Only the folder that a run opened is closed to a second run. One that's made again can be opened twice, and whichever run saves there second is rescued.
+- Quitting doesn't look at the folder. If it's renamed after a save, the decisions are under its new name.
 - A resumed draft shows as not saved if either table isn't just what it would write, as after an edit by hand or with a draft.json from a backup. Quitting then offers to save.

@@ -39,6 +39,8 @@ On the map the chosen sounding is in brackets, or is an `@` where there's no roo
 
 A save writes `selection.csv` (the printed soundings and their labels), `concerns.csv` (each sounding that's still open or referred) and `draft.json` (to resume from). Their `line` is a line of the survey file.
 
+If the folder is renamed or deleted while it's open, a save makes it again. If another draft has taken its place, that's left alone, and yours is saved in a new folder inside it: `rescued-1`, then `rescued-2` at the next save, and so on. The screen names it, as does standard error when the program ends. To carry on from it, give it as the folder. Two runs that save in the very same instant aren't told apart, and nor is a folder that's exchanged for another in the middle of a save.
+
 A million soundings open in about a second, whichever way the survey runs, and a decision then takes a tenth of one. Nine million take seven seconds and 1.2 GB. A chart that's far too tall for any paper is slower: 250,000 labels, in a strip 160 m from top to bottom, took ten seconds.
 
 ## What's proved
@@ -66,6 +68,7 @@ A survey that's accepted is proved to have no depth of -999 or 9999 m. The other
 - That each key does what it says, that the arrows bring every concern onto the screen, that its sentences are shown whole, and the map.
 - That Ctrl-C, a signal or a closed terminal saves the decisions, even if another follows.
 - That a resumed draft is called saved only if the folder has its own tables.
+- That a save replaces no draft but the run's own, and can be resumed from. This is tried after generated moves, edits and other drafts, with every way of saving, and after a failure at each step of a save.
 - Writing and reading the folder's files. `stet test --thorough` tries every single fault that the simulator has for a small save, and a kill, a power cut, a failing disk and a signal at each of its steps in the whole program. It doesn't try every combination of faults.
 
 test/large_survey.py runs the built program on a million soundings, and checks the saved files with its own arithmetic. test/survey_shapes.py times it on long, bent and sparse surveys.

@@ -167,8 +167,13 @@ fn App.replace_draft(edit self, take next: Draft, take outcome: Text) {
   @saving = :changed
 }
 
-pub fn App.mark_saved(edit self) {
+pub fn App.mark_saved(edit self, rescued_in: Str?) {
   @saving = :saved
+  if rescued_in is some(name) {
+    @notice = :done("Saved in the subfolder {name}, since the folder has another draft.")
+    return
+  }
+
   remaining = @spots.sum(spot => spot.concerns.size).with_noun("concern", "concerns")
   @notice = :done("Saved the selection, with {remaining} remaining.")
 }

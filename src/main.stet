@@ -50,12 +50,15 @@ fn Options.applied_to(self, usual: Rules) -> Rules {
 
 type Failure { message: LogLine }
 
+// What a key can change.
+data Work { app: App, folder: Storage }
+
 // Takes over the terminal, runs the view until it ends, and then puts the terminal back. A signal
 // sets no time limit, since a large survey may take long to catch up on keys and to save.
-fn run_on_screen(edit app: App, folder: Storage) -> (ui.Ending, unix.SignalKind?) {
+fn run_on_screen(edit work: Work) -> (ui.Ending, unix.SignalKind?) {
   terminal.full_screen(forever, screen => with ScreenIo = screen.io() {
-    ui.run(edit app, ui.Options { uses_alt: false }, (edit next, edit provider) => {
-      with ui.View = edit provider { view.show(edit next, folder) }
+    ui.run(edit work, ui.Options { uses_alt: false }, (edit next, edit provider) => {
+      with ui.View = edit provider { view.show(edit next.app, edit next.folder) }
     })
   }) catch e {
     fail Failure { message: "can't use the terminal: {e}" }
@@ -82,7 +85,7 @@ fn lock(folder: Path) -> io.Lock {
   }
 }
 
-fn resume_or_begin(take soundings: List<Sounding>, folder: Storage, options: Options) -> App {
+fn resume_or_begin(take soundings: List<Sounding>, edit folder: Storage, options: Options) -> App {
   claim if succeeds { result.draft.chart.survey.value == soundings }
 
   // An option that's given is never ignored, even if the draft was saved with another.
@@ -107,24 +110,33 @@ fn resume_or_begin(take soundings: List<Sounding>, folder: Storage, options: Opt
 
 fn run(options: Options) -> ui.Ending {
   // The survey that all the other claims speak of is the one that was read.
-  claim before run_on_screen(app, _) {
-    last survey.parse returned soundings and app.draft.chart.survey.value == soundings
+  claim before run_on_screen(work) {
+    last survey.parse returned soundings and work.app.draft.chart.survey.value == soundings
   }
 
-  (soundings, folder) = read_survey(options)
+  var (soundings, folder) = read_survey(options)
   _lock = lock(folder.folder)
-  var app = resume_or_begin(soundings, folder, options)
+  app = resume_or_begin(soundings, edit folder, options)
+  var work = Work { app, folder }
 
   // The screen still gets these signals. Once it has closed, none can cut the last save short.
   sockets.ignore_signals([:int, :term, :hup, :quit], () => {
-    (ending, received) = run_on_screen(edit app, folder)
+    (ending, received) = run_on_screen(edit work)
 
     // If a signal stopped the program, it exits by that signal once main has returned.
     if received is some(signal) { Signals.exit_with_signal(signal) }
 
     // She wasn't asked, and a closed window shouldn't cost her the day's decisions.
-    if ending is :interrupted and app.saving is :changed {
-      folder.save(app.draft.value) catch e { fail Failure { message: "can't save the draft: {e}" } }
+    if ending is :interrupted and work.app.saving is :changed {
+      work.folder.save(work.app.draft.value) catch e {
+        fail Failure { message: "can't save the draft: {e}" }
+      }
+    }
+
+    // Even after a save that she asked for, since the screen may have closed before she read it.
+    if work.folder.rescued_in is some(name) {
+      rescue: Path = "{work.folder.folder}/{name}"
+      Log.line("soundings: the folder has another draft, so yours was saved in {rescue.display()}")
     }
 
     ending

@@ -1,5 +1,6 @@
 // The folder that a draft is saved in: two tables to hand on, and a file to resume from.
 import codec
+import file_details
 import io
 import json { Json }
 import sha256
@@ -15,10 +16,20 @@ const selection_file = "selection.csv"
 data Saved { survey_sha256: Text, choices: Choices }
 Saved is Json { is_saved = true }
 
-pub type Storage { pub readonly folder: Path, survey_sha256: Text }
+pub type Storage {
+  pub readonly folder: Path,
+  survey_sha256: Text,
+  // The digest of the draft.json that this run opened or last wrote in the folder, and of any that
+  // a failed save may have put there since.
+  own_drafts: List<Text> = [],
+  // The name of the folder inside it that the last save went to, if it had another draft.
+  pub readonly rescued_in: Text? = none,
+}
+
+fn digest(contents: [u8]) -> Text { codec.hex(sha256.sha256(contents)) }
 
 pub fn Storage.new(take folder: Path, survey_file: [u8]) -> Storage {
-  Storage { folder, survey_sha256: codec.hex(sha256.sha256(survey_file)) }
+  Storage { folder, survey_sha256: digest(survey_file) }
 }
 
 pub table Problem | message: LogLine {
@@ -32,13 +43,15 @@ pub Problem is Shown {
 }
 
 // Returns none if nothing has been saved here.
-pub fn Storage.load(self, soundings: [Sounding]) -> Draft? {
+pub fn Storage.load(edit self, soundings: [Sounding]) -> Draft? {
   contents = io.read("{@folder}/{draft_file}") catch io.Error { reason: :missing, .. } {
     if @has(selection_file) or @has(concerns_file) { fail Problem.other_files }
     return none
   }
 
-  @decode(contents, soundings)
+  opened = @decode(contents, soundings)
+  @own_drafts = [digest(contents)]
+  opened
 }
 
 fn Storage.encode(self, current: Draft) -> Text {
@@ -78,17 +91,69 @@ pub fn Storage.has_tables_of(self, current: Draft) -> Bool {
   tables_of(current).all(((name, text)) => io.read("{@folder}/{name}") == text) catch _ { false }
 }
 
-// Three files can't be replaced in one step. So the selection is the first to go and the last to
-// come back, and is never there beside the concerns of another draft.
-pub fn Storage.save(self, current: Draft) {
-  files = [(draft_file, @encode(current))] + tables_of(current)
-
-  // All of the writing comes first, so that a full disk leaves the last save as it was.
-  for (name, text) in files {
-    io.remove("{@folder}/.{name}.new")
-    io.stage("{@folder}/{name}", text, at: "{@folder}/.{name}.new")
+// Saves in the folder, or in a new one inside it if another draft has taken this one's place. The
+// lock doesn't prevent that, since it goes with a folder that's renamed.
+pub fn Storage.save(edit self, current: Draft) {
+  text = @encode(current)
+  files = [(draft_file, text)] + tables_of(current)
+  occupant = @occupant()
+  if occupant is :other_draft {
+    name = @make_rescue_folder()
+    stage_files("{@folder}/{name}", files)
+    replace_files("{@folder}/{name}", files)
+    @rescued_in = name
+    return
   }
 
-  io.remove("{@folder}/{selection_file}")
-  for (name, _) in files { io.rename("{@folder}/.{name}.new", "{@folder}/{name}") }
+  if occupant is :no_draft { io.make_folders(@folder) }
+  stage_files(@folder, files)
+
+  // A failure from here on may leave either draft.json.
+  written = digest(text)
+  @own_drafts.push(written)
+  replace_files(@folder, files)
+  (@own_drafts, @rescued_in) = ([written], none)
+}
+
+type Occupant = no_draft | own_draft | other_draft
+
+fn Storage.occupant(self) -> Occupant {
+  contents = io.read("{@folder}/{draft_file}") catch e {
+    match e.reason {
+      :missing => return :no_draft
+      :denied | :is_folder => return :other_draft
+      else => fail e
+    }
+  }
+
+  if @own_drafts.has(digest(contents)) { :own_draft } else { :other_draft }
+}
+
+// Returns its name.
+fn Storage.make_rescue_folder(self) -> Text {
+  var number = 0
+  loop {
+    number += 1
+    name = "rescued-{number}"
+    file_details.make_folder("{@folder}/{name}", 0o777) catch io.Error { reason: :exists, .. } {
+      continue
+    }
+
+    return name
+  }
+}
+
+// All of the writing comes first, so that a full disk leaves the last save as it was.
+fn stage_files(folder: Path, files: [(Str, Text)]) {
+  for (name, text) in files {
+    io.remove("{folder}/.{name}.new")
+    io.stage("{folder}/{name}", text, at: "{folder}/.{name}.new")
+  }
+}
+
+// Three files can't be replaced in one step. So the selection is the first to go and the last to
+// come back, and is never there beside the concerns of another draft.
+fn replace_files(folder: Path, files: [(Str, Text)]) {
+  io.remove("{folder}/{selection_file}")
+  for (name, _) in files { io.rename("{folder}/.{name}.new", "{folder}/{name}") }
 }

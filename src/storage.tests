@@ -24,8 +24,16 @@ fn second_draft() -> Draft {
   current
 }
 
-fn loaded() -> Choices? {
-  storage().load(survey.parse(survey_text)).map(saved => saved.choices())
+// Returns the storage of a run that has saved this draft.
+fn after_saving(current: Draft) -> Storage {
+  var folder = storage()
+  folder.save(current)
+  folder
+}
+
+fn loaded(path: Path = "out") -> Choices? {
+  var folder = Storage.new(path, survey_text)
+  folder.load(survey.parse(survey_text)).map(saved => saved.choices())
 }
 
 fn has_both_tables() -> Bool {
@@ -34,19 +42,20 @@ fn has_both_tables() -> Bool {
 
 test "a saved draft loads again" {
   expect loaded() is none and not has_both_tables()
-  storage().save(second_draft())
+  _ = after_saving(second_draft())
   expect loaded() == second_draft().choices() and has_both_tables()
   expect io.list_names("out") == ["concerns.csv", "draft.json", "selection.csv"]
 }
 
 test "a draft of another survey is refused" {
-  storage().save(first_draft())
+  _ = after_saving(first_draft())
   changed = survey_text.replace("0,90,5", "0,90,1")
-  expect Storage.new("out", changed).load(survey.parse(changed)) fails Problem.other_survey
+  var folder = Storage.new("out", changed)
+  expect folder.load(survey.parse(changed)) fails Problem.other_survey
 }
 
 test "a damaged draft is refused" {
-  storage().save(first_draft())
+  _ = after_saving(first_draft())
   (good, bad) = each(("[2,4]", "[2,7]"), ("10000", "100000"), ("500", "-1"), ("}}", "}"))
   io.save("out/draft.json", io.read_text("out/draft.json").replace(good, bad))
   expect loaded() fails Problem.damaged
@@ -58,10 +67,66 @@ test "someone else's tables aren't taken over" {
 }
 
 test "a full disk leaves the last save whole" {
-  storage().save(first_draft())
+  var folder = after_saving(first_draft())
   Fs.free_bytes = 250
-  expect storage().save(second_draft()) fails io.Error { reason: :full, .. }
+  expect folder.save(second_draft()) fails io.Error { reason: :full, .. }
   expect loaded() == first_draft().choices() and has_both_tables()
+}
+
+// Returns false if the save made fewer calls than that, and so met no fault.
+fn save_with_fault(edit folder: Storage, current: Draft, after_calls: Int) -> Bool {
+  Fs.failing_calls = [after_calls]
+  folder.save(current) catch _ {}
+  is_met = Fs.failing_calls.is_empty()
+  Fs.failing_calls = []
+  is_met
+}
+
+const most_calls = 150
+
+type Calls = Int where 0 <= it <= most_calls
+
+test "saves that fail at any point don't make the run's draft another's" (later: List<Calls>) {
+  var folder = after_saving(first_draft()), current = second_draft()
+  calls = each(0..=most_calls)
+  is_met = save_with_fault(edit folder, current, calls)
+  expect if calls == 0 { is_met } else { calls < most_calls or not is_met }
+  for index, more in later.first_items(2) {
+    current = first_draft()
+    current.refer(current.spots()[0], "note {index}")
+    _ = save_with_fault(edit folder, current, more)
+  }
+
+  folder.save(current)
+  expect loaded() == current.choices() and has_both_tables()
+  expect io.list_names("out") == ["concerns.csv", "draft.json", "selection.csv"]
+}
+
+test "a rescue that fails at any point leaves the other draft alone, and can be tried again" {
+  _ = after_saving(first_draft())
+  others = copy Fs.files
+  var folder = storage()
+  calls = each(0..=most_calls)
+  is_met = save_with_fault(edit folder, second_draft(), calls)
+  expect if calls == 0 { is_met } else { calls < most_calls or not is_met }
+  if folder.rescued_in is none { folder.save(second_draft()) }
+
+  name = folder.rescued_in else panic("it was rescued")
+  expect loaded("out/{name}") == second_draft().choices()
+  expect io.read("out/{name}/{selection_file}") == reports.selection_table(second_draft())
+  for path, contents in others { expect Fs.files.get(path) == contents }
+}
+
+test "a draft.json that can't be read is left alone" {
+  if each(true, false) {
+    io.make_folders("out/draft.json")
+  } else {
+    io.save("out/draft.json", "private")
+    Fs.denied = ["out/draft.json"]
+  }
+
+  expect after_saving(first_draft()).rescued_in == "rescued-1"
+  expect io.list_names("out") == ["draft.json", "rescued-1"]
 }
 
 fn holds(name: Str, text: Str) -> Bool {
@@ -72,7 +137,17 @@ fn holds(name: Str, text: Str) -> Bool {
 fn check_save_amid_faults(except: [sim.FaultKind] = [], replay: Str = "") {
   drafts = [first_draft(), second_draft()]
   tables = drafts.map(each => (reports.selection_table(each), reports.concerns_table(each)))
-  storage().save(drafts[0])
+  texts = drafts.map(each => storage().encode(each))
+  for (name, text) in [
+    (draft_file, texts[0]),
+    (selection_file, tables[0].0),
+    (concerns_file, tables[0].1),
+  ] {
+    Fs.files["out/{name}"] = copy text.bytes
+  }
+
+  // A run that starts again after a crash has opened whichever draft was there.
+  opened = Storage { ..storage(), own_drafts: texts.map(text => digest(text)) }
 
   always(
     () => {
@@ -82,7 +157,8 @@ fn check_save_amid_faults(except: [sim.FaultKind] = [], replay: Str = "") {
     () => {
       simulate(except: except, replay: replay, () => sim.with_crashes(() => {
         Log.line("saving")
-        storage().save(drafts[1]) catch _ { return }
+        var folder = copy opened
+        folder.save(drafts[1]) catch _ { return }
         Log.line("saved")
       }))
 

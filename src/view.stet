@@ -11,7 +11,7 @@ import ./wording
 const muted = Style { dim: true }
 
 // This runs again after every key, so the state changes only inside a handler.
-pub fn show(edit app: App, folder: Storage) {
+pub fn show(edit app: App, edit folder: Storage) {
   // No key goes around App's claims by starting afresh, or calls a draft saved without saving it.
   claim never uses App.new
   claim never uses App.mark_saved except [save]
@@ -31,9 +31,9 @@ pub fn show(edit app: App, folder: Storage) {
   })
 
   key_line(general_keys)
-  handle_keys(edit app, folder)
+  handle_keys(edit app, edit folder)
   referral_dialog(edit app)
-  quit_dialog(edit app, folder)
+  quit_dialog(edit app, edit folder)
 }
 
 const general_keys: [(Str, Str)] = [
@@ -54,7 +54,7 @@ fn decision_keys(app: App) -> List<(Str, Str)> {
   }
 }
 
-fn handle_keys(edit app: App, folder: Storage) {
+fn handle_keys(edit app: App, edit folder: Storage) {
   if ui.is_pressed(:char('s')) { app.decide(:swap) }
   if ui.is_pressed(:char('a')) { app.decide(:add) }
   if ui.is_pressed(:char('r')) { app.begin_referral() }
@@ -65,19 +65,19 @@ fn handle_keys(edit app: App, folder: Storage) {
   if ui.is_pressed(:left) or ui.is_pressed(:char('p')) { app.move(-1) }
   if ui.is_pressed(:char('+')) or ui.is_pressed(:char('=')) { app.zoom_in() }
   if ui.is_pressed(:char('-')) { app.zoom_out() }
-  if ui.is_pressed(:char('w')) { save(edit app, folder) }
+  if ui.is_pressed(:char('w')) { save(edit app, edit folder) }
   if ui.is_pressed(:char('q')) {
     if app.saving is :saved { ui.quit() } else { app.is_asking_to_save = true }
   }
 }
 
-fn save(edit app: App, folder: Storage) {
-  claim before App.mark_saved(marked) {
+fn save(edit app: App, edit folder: Storage) {
+  claim before App.mark_saved(marked, _) {
     last Storage.save(_, written) returned _ and identical(written, marked.draft.value)
   }
 
   folder.save(app.draft.value) catch e { return app.mark_not_saved("{e.reason}") }
-  app.mark_saved()
+  app.mark_saved(folder.rescued_in)
 }
 
 fn header(app: App) {
@@ -196,11 +196,11 @@ fn referral_dialog(edit app: App) {
   })
 }
 
-fn quit_dialog(edit app: App, folder: Storage) {
+fn quit_dialog(edit app: App, edit folder: Storage) {
   if not app.is_asking_to_save { return }
   ui.dialog("quit", "Save the draft before quitting?", () => {
     if ui.is_pressed(:char('y')) {
-      save(edit app, folder)
+      save(edit app, edit folder)
       app.is_asking_to_save = false
       if app.saving is :saved { ui.quit() }
     }

@@ -29,9 +29,15 @@ fn bay() -> App {
   App.new(Draft.new(soundings, Rules {}))
 }
 
+fn render_with(edit session: ui.Session, edit app: App, edit folder: Storage) -> Text {
+  session
+    .render((edit provider) => with ui.View = edit provider { show(edit app, edit folder) })
+    .text()
+}
+
 fn render(edit session: ui.Session, edit app: App) -> Text {
-  folder = Storage.new(".", "")
-  session.render((edit provider) => with ui.View = edit provider { show(edit app, folder) }).text()
+  var folder = Storage.new(".", "")
+  render_with(edit session, edit app, edit folder)
 }
 
 // Types the keys, and returns the text on the screen.
@@ -213,11 +219,16 @@ test "a save that fails says so, and doesn't quit" {
 }
 
 test "a save that fails is offered again at quitting, even with no new decision" {
-  var app = bay()
-  expect press(edit app, "w").contains("Saved")
-  Fs.free_bytes = 0
-  expect press(edit app, "w").contains("Not saved: ")
-  expect press(edit app, "q").contains("Save the draft before quitting?")
+  var app = bay(), session = ui.Session.new((80, 24)), folder = Storage.new(".", "")
+  for (key, expected) in [
+    ("w", "Saved"),
+    ("w", "Not saved: "),
+    ("q", "Save the draft before quitting?"),
+  ] {
+    session.send_keys(key)
+    expect render_with(edit session, edit app, edit folder).contains(expected)
+    Fs.free_bytes = 0
+  }
 }
 
 // Returns the screen's text as if it had no line breaks.
