@@ -1,8 +1,8 @@
 # Notes
 
 ## Open questions about the spec
-- **Is 9999.0004 a "no data" mark?** It's refused as one, and so is -998.9996. A depth is judged once it's rounded down to the millimeter, since those would be saved as 9999 and -999.
-- **Is an earlier draft.json of this run's still its own, if it's put back?** No. Once the run has saved in the folder, only what it last wrote there counts, even against the one that it opened. So a backup that's restored meanwhile is kept, and the save goes to a `rescued-` folder.
+- **What becomes of a changes.csv beside a draft that wasn't carried over?** If it begins with that table's header, it's left over from another draft, so this one shows as not saved, and a save removes it. Any other file of that name is left alone, since it may be hers. With no draft in the folder, either kind is refused, like the other tables.
+- **Can a crowded sounding fill a gap?** No, since it's one of the crowded soundings that it has to be away from. So if the label that crowded it is gone, it stays in the queue, where it now has room.
 
 ## Rules that must always hold
 1. Every printed depth is one that was measured, at the place where it was measured.
@@ -14,6 +14,9 @@
 7. No decision or undo changes the survey or the tolerance.
 8. A save never replaces a draft that this run didn't open or write.
 9. Whatever happened to the folder's name, my decisions are saved somewhere that I can resume from, or I'm told that they weren't.
+10. Carrying over loses nothing silently. Each old label or referred sounding is still printed or referred at the same depth, or is in changes.csv.
+11. No fresh sounding arrives already referred, and every rule of a draft holds for the new survey, starting with its least depth printed.
+12. Carrying over never changes the old draft's files, or either survey.
 
 ## Other rules
 The owner has settled these:
@@ -22,6 +25,8 @@ The owner has settled these:
 - A survey is a CSV of projected meters, with depth positive downward.
 - A survey in degrees, one with "no data" marks other than -999 and 9999, and one that's cut off in its last number are taken as they stand. README.md must warn of all three.
 - A sparse survey may have few crowded spots.
+- A depth is judged as a "no data" mark once it's rounded down to the millimeter, so 9999.0004 and -998.9996 are refused too.
+- Once a run has saved in the folder, only the draft.json that it last wrote there is its own. An earlier one that's put back is kept, and the save is rescued.
 
 The rest:
 - Depths are rounded down to tenths of a meter in less than 21 m of water, to halves in less than 31 m, and otherwise to whole meters. A drying height is printed with a minus sign.
@@ -37,11 +42,25 @@ The rest:
 - The screen shows up to five rows of a referral's note. concerns.csv has all of it.
 - Undo goes back only to the start of this run.
 - Quitting asks whether to save. Ctrl-C, a signal or a closed terminal saves any new decisions without asking, however long that takes, and no further signal cuts that save short. Only SIGKILL, or `kill -INT` twice while the screen is still busy, stops it sooner.
-- A draft keeps its options and its survey. Other options, a changed survey file, a damaged draft.json, a second run, or tables in the folder with no draft are refused with exit code 1.
-- A save replaces both tables, so edits made to them by hand are lost. One that's cut short may leave no selection.csv until the next save.
-- Every way of saving makes the folder again if it's gone. If the folder has a draft.json other than the one that this run opened or last wrote there, its files are left alone, and all three are saved in a new folder inside it: `rescued-1`, or the first such number that's free. That counts as saved, with the usual exit code.
+- A draft keeps its options and its survey. Other options, a changed survey file, a damaged draft.json, a second run, or tables in the folder with no draft are refused with exit code 1. For a changed survey, the message names `--from`.
+- A save replaces all of the draft's tables, so edits made to them by hand are lost. One that's cut short may leave no selection.csv until the next save.
+- Every way of saving makes the folder again if it's gone. If the folder has a draft.json other than the one that this run opened or last wrote there, its files are left alone, and all of this draft's are saved in a new folder inside it: `rescued-1`, or the first such number that's free. That counts as saved, with the usual exit code.
 - Drafts are told apart by the bytes of draft.json. One that's damaged, or that the program isn't allowed to read, counts as another's. One that this run's failed save left is its own. With no draft.json, any tables in the folder are replaced.
 - If the last save was a rescue, standard error names its folder when the program ends, even if it was made earlier with `w`. A rescue that fails may leave its folder unfinished, and the next one takes a new number.
 - Only the folder that a run opened is closed to a second run. One that's made again can be opened twice, and whichever run saves there second is rescued.
 - Quitting doesn't look at the folder. If it's renamed after a save, the decisions are under its new name.
-- A resumed draft shows as not saved if either table isn't just what it would write, as after an edit by hand or with a draft.json from a backup. Quitting then offers to save.
+- A resumed draft shows as not saved if any table isn't just what it would write, as after an edit by hand or with a draft.json from a backup. Quitting then offers to save.
+
+Carrying a draft over, with `--from` and `--from-survey`:
+- The scale, tolerance and spacing are the old draft's, unless given. Undo doesn't reverse the carrying.
+- An old sounding's *successor* is the new one at the same x and y. Several at one place are paired off, shallowest first. A new sounding is *fresh* if it succeeds none, or is shallower than its predecessor by more than the new tolerance. Among equal depths, the earlier line always comes first.
+- A sounding that's *proposed* is printed if its label has room, and otherwise is crowded. Successors of crowded soundings stay crowded unless they're printed, and those of kept ones aren't crowded unless they're proposed.
+- Successors of labels are proposed first, from the shallowest down. If none has the new survey's least depth, its shallowest sounding goes before them.
+- Then each other sounding, shallowest first, is proposed if it's a fresh top of a shoal, or is at least the spacing from every label and crowded sounding so far. It doesn't fill such a gap if its predecessor was at least the old spacing, at the old scale, from every old label.
+- A referral keeps its note, its turn, and its soundings' successors that aren't fresh. With none, it ends.
+- The screen counts a label as carried over if its successor is printed, at any depth, and a referral if any of it is left.
+- The new draft opens as not saved. Like a first selection, it isn't saved by Ctrl-C or a signal until there's a new decision.
+- Every save of it writes changes.csv, which later decisions don't alter. Carrying over again starts a new one.
+- There a sounding has one row, for the first that applies: `gone` (an old label or referred sounding with no successor), `displaced` (an old label's successor that had no room), `added` (printed by the carrying, and succeeds no label) or `changed` (an old label's or referred sounding's successor at another depth). The note is the old referral's. Rows go by old line, and then those with none by line.
+- One option without the other gives exit code 2. The code is 1, and no file or folder is made, if FOLDER has a draft or tables, if OLD_FOLDER has no draft or couldn't be resumed with OLD.csv, or if no sounding has a successor.
+- The old folder is closed to other runs only while it's being read.
