@@ -3,7 +3,7 @@ import ./chart { Chart }
 import ./concerns { Concern, Referral, Spot, flags, misleads }
 import ./labels { Labels, is_nearest, overlap }
 import ./rules { Rules }
-import ./selection { first_selection }
+import ./selection { Selection, first_selection }
 import ./sounding { Line, Sounding }
 import ./survey { at_line, has_distinct_lines }
 
@@ -17,7 +17,7 @@ type Step =
 pub type Draft {
   pub readonly rules: Rules,
   pub readonly chart: Chart,
-  // Soundings that lost a collision in the first selection, and haven't been decided since.
+  // Soundings that lost a collision when they were proposed, and haven't been decided since.
   pub readonly crowded: Set<Line>,
   pub readonly referrals: List<Referral> = [],
   // Each step comes with the sounding that it was about.
@@ -53,6 +53,20 @@ pub fn Draft.new(take soundings: List<Sounding>, rules: Rules) -> Draft {
 
   first = first_selection(soundings, rules)
   Draft { rules, crowded: Set.of(first.crowded), chart: Chart.new(soundings, first.labels) }
+}
+
+// Begins with what was carried over from a draft of another survey.
+pub fn Draft.carried(
+  take soundings: List<Sounding>,
+  rules: Rules,
+  selection: Selection,
+  take referrals: List<Referral>,
+) -> Draft {
+  proved require selection.labels.scale == rules.scale
+  proved require every label in selection.labels.printed { soundings.has(label) }
+
+  chart = Chart.new(soundings, selection.labels)
+  Draft { rules, chart, crowded: Set.of(selection.crowded), referrals }
 }
 
 // What a draft needs besides its survey. It names soundings by their lines, so that editing a saved

@@ -51,7 +51,7 @@ pub fn Model.spot_of(self, point: Sounding) -> List<Sounding> {
   })
 }
 
-fn Model.in_the_way(self, wanted: Sounding) -> List<Sounding> {
+pub fn Model.in_the_way(self, wanted: Sounding) -> List<Sounding> {
   width = (3 * @rules.scale).ceil_div(2)
   @printed.filter(label => {
     characters = label_text(label).size + label_text(wanted).size

@@ -17,14 +17,23 @@ pub fn first_selection(survey: [Sounding], rules: Rules) -> Selection {
     every each in survey { label.depth <= each.depth }
   }
 
-  (chosen, crowded) = settle_collisions(proposals(survey, rules), rules.scale)
+  place(proposals(survey, rules), rules.scale)
+}
+
+// Prints each proposal in its turn, if its label has room.
+pub fn place(proposed: [Sounding], scale: Scale) -> Selection {
+  require proposed.size > 0
+  claim result.labels.scale == scale and result.labels.printed.has(proposed[0])
+  claim every label in result.labels.printed { proposed.has(label) }
+
+  (chosen, crowded) = settle_collisions(proposed, scale)
 
   // In the order that Labels keeps them, so that none has to be moved to make way for another.
-  var placed = Labels.new(rules.scale)
+  var placed = Labels.new(scale)
   in_order = chosen.sorted_by(label => (label.x, label.y))
   for at, label in in_order {
     invariant every done in in_order[..at] { placed.printed.has(done) }
-    invariant placed.scale == rules.scale and every each in placed.printed { in_order.has(each) }
+    invariant placed.scale == scale and every each in placed.printed { in_order.has(each) }
 
     // It's proved to be printed, since the chosen labels leave each other room.
     _ = placed.add(label)
@@ -77,7 +86,7 @@ fn proposals(survey: [Sounding], rules: Rules) -> List<Sounding> {
   tops = shoal_tops(survey, rules)
   by_depth = survey.sorted_by(each => each.depth)
   var proposed: List<Sounding> = [by_depth[0]]
-  var nearby = Nearby { radius: rules.spacing * rules.scale }
+  var nearby = Nearby.within_spacing(rules)
   nearby.add(by_depth[0])
   for each in by_depth[1..] {
     if tops.has(each.line) or not nearby.has_any(each) {
@@ -129,13 +138,17 @@ proof fn is_next_to(a: Int, b: Int, side: Int) {
 }
 
 // Soundings, filed under squares as wide as the radius.
-type Nearby { radius: Int, squares: Map<Square, List<Sounding>> = Map() }
+pub type Nearby { radius: Int, squares: Map<Square, List<Sounding>> = Map() }
+
+pub fn Nearby.within_spacing(rules: Rules) -> Nearby {
+  Nearby { radius: rules.spacing * rules.scale }
+}
 
 spec fn Nearby.holds(self, point: Sounding) -> Bool {
   @radius > 0 and @squares.get(square_of(point, @radius)) is some(filed) and filed.has(point)
 }
 
-fn Nearby.add(edit self, point: Sounding) {
+pub fn Nearby.add(edit self, point: Sounding) {
   @squares.get_or_insert(square_of(point, @radius), []).push(point)
 }
 
@@ -146,7 +159,7 @@ fn Nearby.any_around(self, point: Sounding, is_wanted: fn(Sounding) -> Bool) -> 
 }
 
 // Returns true if a sounding that was added is less than the radius away.
-fn Nearby.has_any(self, point: Sounding) -> Bool {
+pub fn Nearby.has_any(self, point: Sounding) -> Bool {
   limit = i128(@radius) * i128(@radius)
   @any_around(point, each => squared_distance(point, each) < limit)
 }
@@ -157,7 +170,7 @@ fn is_shallower(a: Sounding, b: Sounding) -> Bool { (a.depth, a.line) < (b.depth
 
 // A top is the shallowest sounding in a block of squares, each a character wide. It has to stand
 // more than the tolerance above some other sounding there, or every ripple would be one.
-fn shoal_tops(survey: [Sounding], rules: Rules) -> Set<Line> {
+pub fn shoal_tops(survey: [Sounding], rules: Rules) -> Set<Line> {
   var squares = Map<Square, Relief>()
   for each in survey {
     square = square_of(each, character_width(rules.scale))

@@ -1,0 +1,86 @@
+// Carries a draft's decisions over to a corrected survey, or to other rules.
+import ./concerns { Referral }
+import ./draft { Draft }
+import ./matching { Matching, is_fresh }
+import ./rules { Rules, Tolerance }
+import ./selection { Nearby, Selection, place, shoal_tops }
+import ./sounding { Line, Sounding }
+import ./survey { at_line }
+
+// `labels` is how many of the old labels have a successor that's printed.
+pub data Carried { draft: Draft, labels: Size }
+
+// Returns none if no sounding has a successor.
+pub fn carry_over(earlier: Draft, take soundings: List<Sounding>, rules: Rules) -> Carried? {
+  require soundings.size > 0
+
+  matching = Matching.new(earlier.chart.survey.value, soundings)
+  if not matching.has_any_pair() { return none }
+
+  labels = earlier.chart.labels.printed.filter_map(label => matching.successor(label))
+  crowded = earlier.crowded.filter_map(line => matching.successor(named_by(earlier, line)))
+  placed = place(proposals(earlier, matching, soundings, rules, labels, crowded), rules.scale)
+  printed = Set.of(placed.labels.printed)
+  still_crowded = crowded.filter(each => not printed.has(each)).map(each => each.line)
+  selection = Selection { ..placed, crowded: placed.crowded + still_crowded }
+
+  referrals = carried_referrals(earlier, matching, rules.tolerance)
+  Carried {
+    draft: Draft.carried(soundings, rules, selection, referrals),
+    labels: labels.count(label => printed.has(label)),
+  }
+}
+
+fn named_by(earlier: Draft, line: Line) -> Sounding {
+  at_line(earlier.chart.survey.value, line) else panic("a draft only names lines of its own survey")
+}
+
+// `labels` and `crowded` are the successors of the old draft's. A proposal ends up printed or
+// crowded, and closes a gap either way, so all of them can be made before any is placed.
+fn proposals(
+  earlier: Draft,
+  matching: Matching,
+  soundings: [Sounding],
+  rules: Rules,
+  labels: [Sounding],
+  crowded: [Sounding],
+) -> List<Sounding> {
+  by_depth = soundings.sorted_by(each => each.depth)
+  var proposed = labels.sorted_by(label => (label.depth, label.line))
+  if proposed.first()?.depth != by_depth[0].depth { proposed.insert(0, by_depth[0]) }
+
+  var nearby = Nearby.within_spacing(rules), old_labels = Nearby.within_spacing(earlier.rules)
+  for each in proposed + crowded { nearby.add(each) }
+  for label in earlier.chart.labels.printed { old_labels.add(label) }
+
+  had_turn = Set.of(proposed.map(each => each.line))
+  tops = shoal_tops(soundings, rules)
+  for each in by_depth {
+    if had_turn.has(each.line) { continue }
+    is_fresh_top =
+      tops.has(each.line) and is_fresh(each, matching.predecessor(each), rules.tolerance)
+
+    // A gap that she left in the old draft stays.
+    fills_gap =
+      not nearby.has_any(each) and (old_labels.has_any(each) or matching.predecessor(each) is none)
+    if is_fresh_top or fills_gap {
+      proposed.push(each)
+      nearby.add(each)
+    }
+  }
+
+  proposed
+}
+
+// Nobody was asked about a fresh sounding, so it leaves its referral.
+fn carried_referrals(earlier: Draft, matching: Matching, tolerance: Tolerance) -> List<Referral> {
+  earlier.referrals.filter_map(referral => {
+    lines = referral.lines.filter_map(line => {
+      before = named_by(earlier, line)
+      now = try matching.successor(before)
+      if is_fresh(now, before, tolerance) { none } else { some(now.line) }
+    })
+
+    if lines.is_empty() { none } else { some(Referral { note: referral.note, lines }) }
+  })
+}

@@ -1,0 +1,161 @@
+import ./carrying_model { carried_model, is_fresh_among, pairs_of }
+import ./decisions { Action, Decision, decide }
+import ./draft { Choices }
+import ./meters { Meters }
+import ./model { Model }
+import ./samples { Point, Setup, seabed_with, sounding_at, survey_of }
+
+// What a surveyor may do to a survey. Depths change in steps of 25 mm, as tolerances do.
+type Steps = Int where -60 <= it <= 60
+
+type Correction =
+  | removed(u8)
+  | deepened(u8, Steps)
+  | sounded_again(u8, Steps)
+  | moved(u8)
+  | added(Point)
+  | reversed
+
+fn deeper(point: Sounding, steps: Steps) -> Sounding {
+  Sounding { ..point, depth: point.depth + steps * 25 }
+}
+
+fn corrected(soundings: [Sounding], corrections: [Correction]) -> List<Sounding> {
+  var rows = copy soundings
+  for correction in corrections {
+    size = rows.size
+    match correction {
+      :removed(at) => if size > 1 { _ = rows.remove(at % size) }
+      :deepened(at, steps) => rows[at % size] = deeper(rows[at % size], steps)
+      :sounded_again(at, steps) => rows.push(deeper(rows[at % size], steps))
+      :moved(at) => rows[at % size].x += 1
+      :added(point) => rows.push(survey_of([point])[1])
+      :reversed => rows.reverse()
+    }
+  }
+
+  for at in 0..rows.size { rows[at].line = at + 2 }
+  rows
+}
+
+fn model_of(current: Draft) -> Model {
+  Choices { rules, printed, crowded, referrals } = current.choices()
+  survey = current.chart.survey.value
+  Model {
+    survey,
+    rules,
+    printed: survey.filter(each => printed.has(each.line)),
+    crowded,
+    referrals,
+  }
+}
+
+// Some work on a draft, and then the survey and the rules that it's carried over to.
+data Round { decisions: List<Decision>, corrections: List<Correction>, setup: Setup? }
+
+// Calls `check` with the old draft and what it became, in each round.
+fn play(soundings: [Sounding], rules: Rules, rounds: [Round], check: fn(Draft, Carried)) {
+  var current = Draft.new(soundings, rules)
+  for round in rounds {
+    for decision in round.decisions { _ = decide(edit current, decision) }
+    later = corrected(current.chart.survey.value, round.corrections)
+    outcome = carry_over(current, later, round.setup?.rules else current.rules)
+    expect (outcome is none) == pairs_of(current.chart.survey.value, later).is_empty()
+    carried = outcome else return
+    check(current, carried)
+    current = copy carried.draft
+  }
+}
+
+fn check_against_model(earlier: Draft, carried: Carried) {
+  (before, now) = (model_of(earlier), model_of(carried.draft))
+  expected = carried_model(before, now.survey, now.rules)
+  expect now.printed == expected.printed.sorted_by(label => label.line)
+  expect now.crowded == expected.crowded.sorted() and now.referrals == expected.referrals
+
+  pairs = pairs_of(before.survey, now.survey)
+  expect carried.labels
+    == pairs.count(pair => before.printed.has(pair.before) and now.printed.has(pair.now))
+}
+
+// What must hold, whatever the rules of carrying say.
+fn check_no_harm(earlier: Draft, carried: Carried) {
+  (before, now) = (model_of(earlier), model_of(carried.draft))
+  pairs = pairs_of(before.survey, now.survey)
+  for point in now.survey {
+    expect now.printed.any(label => label.depth <= point.depth)
+    expect now.referral(point) is none or not is_fresh_among(pairs, point, now.rules)
+  }
+
+  // So it has nothing to undo, too.
+  expect Draft.resume(now.survey, carried.draft.choices()) == carried.draft
+}
+
+fn check_carried(earlier: Draft, carried: Carried) {
+  check_against_model(earlier, carried)
+  check_no_harm(earlier, carried)
+}
+
+test "a draft that's carried over, and over again, is the model's" (
+  points: List<Point>,
+  setup: Setup,
+  first: Round,
+  second: Round,
+) {
+  play(survey_of(points), setup.rules, [first, second], check_carried)
+}
+
+// Generated corrections seldom meet the soundings that were decided about.
+test "so is one with each kind of concern, after any two decisions and any one correction" {
+  soundings = [
+    sounding_at(2, 0, 0, 2),
+    sounding_at(3, 0, 90, 5),
+    sounding_at(4, 30, 110, 6.25),
+    sounding_at(5, 0, 130, 9),
+    sounding_at(6, 1000, 0, 1),
+    sounding_at(7, 1045, 0, 1.8),
+    sounding_at(8, 1045, 10, 4),
+    sounding_at(9, 1150, 0, 5),
+    sounding_at(10, 0, 250, 9.5),
+  ]
+
+  actions: List<Action> = [:add, :swap, :keep, :refer("=wreck, \"old\"")]
+  choices =
+    actions.flat_map(action => [u8(0), 1].map(spot => Decision { action, spot, sounding: 0 }))
+  at = u8(each(0..9))
+  corrections: List<Correction> = [
+    :removed(at),
+    :deepened(at, -21),
+    :deepened(at, -20),
+    :deepened(at, 40),
+    :sounded_again(at, -40),
+    :sounded_again(at, 0),
+  ]
+
+  setup: Setup? = each(none, :close, :packed)
+  for first in choices {
+    for second in choices {
+      for correction in corrections {
+        round = Round { decisions: [first, second], corrections: [correction, :reversed], setup }
+        play(soundings, Rules {}, [round], check_carried)
+      }
+    }
+  }
+}
+
+test "a first selection that's carried over to its own survey stays as it is" (
+  points: List<Point>,
+  setup: Setup,
+) {
+  earlier = Draft.new(survey_of(points), setup.rules)
+  carried = carry_over(earlier, survey_of(points), setup.rules) else panic("all have successors")
+  expect model_of(carried.draft) == model_of(earlier)
+}
+
+test "a rock that was kept isn't asked about again, unless it has risen" {
+  var earlier = Draft.new(seabed_with([(100, 100, 3), (140, 100, 2)]), Rules {})
+  earlier.keep(earlier.spots()[0])
+  (depth, spots) = each((Meters.units(2500), 0), (Meters.units(2499), 1))
+  carried = carry_over(earlier, seabed_with([(100, 100, depth), (140, 100, 2)]), Rules {})
+  expect carried?.draft.spots().size == spots
+}
