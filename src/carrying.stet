@@ -1,11 +1,11 @@
 // Carries a draft's decisions over to a corrected survey, or to other rules.
-import ./concerns { Referral }
+import ./changes { Change, Role, kind_of }
+import ./concerns { Referral, positions_by_line }
 import ./draft { Draft }
 import ./matching { Matching, is_fresh }
 import ./rules { Rules, Tolerance }
 import ./selection { Nearby, Selection, place, shoal_tops }
-import ./sounding { Line, Sounding }
-import ./survey { at_line }
+import ./sounding { Sounding }
 
 // `labels` is how many of the old labels have a successor that's printed.
 pub data Carried { draft: Draft, labels: Size }
@@ -18,21 +18,18 @@ pub fn carry_over(earlier: Draft, take soundings: List<Sounding>, rules: Rules) 
   if not matching.has_any_pair() { return none }
 
   labels = earlier.chart.labels.printed.filter_map(label => matching.successor(label))
-  crowded = earlier.crowded.filter_map(line => matching.successor(named_by(earlier, line)))
+  crowded = earlier.crowded.filter_map(line => matching.successor(earlier.sounding_at(line)))
   placed = place(proposals(earlier, matching, soundings, rules, labels, crowded), rules.scale)
   printed = Set.of(placed.labels.printed)
   still_crowded = crowded.filter(each => not printed.has(each)).map(each => each.line)
   selection = Selection { ..placed, crowded: placed.crowded + still_crowded }
 
   referrals = carried_referrals(earlier, matching, rules.tolerance)
+  changes = old_changes(earlier, matching, printed) + new_labels(placed.labels.printed, matching)
   Carried {
-    draft: Draft.carried(soundings, rules, selection, referrals),
+    draft: Draft.carried(soundings, rules, selection, referrals, changes),
     labels: labels.count(label => printed.has(label)),
   }
-}
-
-fn named_by(earlier: Draft, line: Line) -> Sounding {
-  at_line(earlier.chart.survey.value, line) else panic("a draft only names lines of its own survey")
 }
 
 // `labels` and `crowded` are the successors of the old draft's. A proposal ends up printed or
@@ -76,11 +73,42 @@ fn proposals(
 fn carried_referrals(earlier: Draft, matching: Matching, tolerance: Tolerance) -> List<Referral> {
   earlier.referrals.filter_map(referral => {
     lines = referral.lines.filter_map(line => {
-      before = named_by(earlier, line)
+      before = earlier.sounding_at(line)
       now = try matching.successor(before)
       if is_fresh(now, before, tolerance) { none } else { some(now.line) }
     })
 
     if lines.is_empty() { none } else { some(Referral { note: referral.note, lines }) }
   })
+}
+
+// Returns what's to be told of the old soundings, in the order of their lines.
+fn old_changes(earlier: Draft, matching: Matching, printed: Set<Sounding>) -> List<Change> {
+  labels = Set.of(earlier.chart.labels.printed)
+  referral_of = positions_by_line(earlier.referrals)
+  var changes = List<Change>()
+  for before in earlier.chart.survey.value {
+    note = referral_of.get(before.line).map(position => earlier.referrals[position].note)
+    role: Role = if labels.has(before) {
+      :label
+    } else if note is none {
+      :neither
+    } else {
+      :referred
+    }
+
+    now = matching.successor(before)
+    is_printed = now is some(successor) and printed.has(successor)
+    if kind_of(before, role, now, is_printed) is some(kind) {
+      changes.push(Change { kind, line: now?.line, before, note: note else "" })
+    }
+  }
+
+  changes
+}
+
+// Returns the labels that succeed no sounding, in the order of their lines.
+fn new_labels(printed: [Sounding], matching: Matching) -> List<Change> {
+  lines = printed.filter(label => matching.predecessor(label) is none).map(label => label.line)
+  lines.sorted().map(line => Change { kind: :added, line, before: none })
 }

@@ -1,8 +1,10 @@
-import ./carrying_model { carried_model, is_fresh_among, pairs_of }
+import csv
+import ./carrying_model { carried_model, change_rows, is_fresh_among, pairs_of }
 import ./decisions { Action, Decision, decide }
 import ./draft { Choices }
 import ./meters { Meters }
 import ./model { Model }
+import ./reports { changes_table }
 import ./samples { Point, Setup, seabed_with, sounding_at, survey_of }
 
 // What a surveyor may do to a survey. Depths change in steps of 25 mm, as tolerances do.
@@ -39,7 +41,7 @@ fn corrected(soundings: [Sounding], corrections: [Correction]) -> List<Sounding>
 }
 
 fn model_of(current: Draft) -> Model {
-  Choices { rules, printed, crowded, referrals } = current.choices()
+  Choices { rules, printed, crowded, referrals, .. } = current.choices()
   survey = current.chart.survey.value
   Model {
     survey,
@@ -57,7 +59,10 @@ data Round { decisions: List<Decision>, corrections: List<Correction>, setup: Se
 fn play(soundings: [Sounding], rules: Rules, rounds: [Round], check: fn(Draft, Carried)) {
   var current = Draft.new(soundings, rules)
   for round in rounds {
+    listed = changes_table(current)
     for decision in round.decisions { _ = decide(edit current, decision) }
+    expect changes_table(current) == listed
+
     later = corrected(current.chart.survey.value, round.corrections)
     outcome = carry_over(current, later, round.setup?.rules else current.rules)
     expect (outcome is none) == pairs_of(current.chart.survey.value, later).is_empty()
@@ -67,11 +72,20 @@ fn play(soundings: [Sounding], rules: Rules, rounds: [Round], check: fn(Draft, C
   }
 }
 
+// Returns the rows of changes.csv, with each note as it was typed.
+fn listed_changes(current: Draft) -> List<List<Text>> {
+  text = changes_table(current) else panic("it was carried over")
+  var reader = csv.named_reader(text, ',') catch e { panic("the table isn't CSV: {e}") }
+  rows = reader.read_all() catch e { panic("the table isn't CSV: {e}") }
+  rows.map(row => row[..7] + [csv.unescape_formula(row[7])])
+}
+
 fn check_against_model(earlier: Draft, carried: Carried) {
   (before, now) = (model_of(earlier), model_of(carried.draft))
   expected = carried_model(before, now.survey, now.rules)
   expect now.printed == expected.printed.sorted_by(label => label.line)
   expect now.crowded == expected.crowded.sorted() and now.referrals == expected.referrals
+  expect listed_changes(carried.draft) == change_rows(before, expected)
 
   pairs = pairs_of(before.survey, now.survey)
   expect carried.labels
@@ -85,6 +99,16 @@ fn check_no_harm(earlier: Draft, carried: Carried) {
   for point in now.survey {
     expect now.printed.any(label => label.depth <= point.depth)
     expect now.referral(point) is none or not is_fresh_among(pairs, point, now.rules)
+  }
+
+  listed = listed_changes(carried.draft).map(row => row[4])
+  for point in before.survey {
+    if listed.has("{point.line}") { continue }
+    same = pairs.first_where(pair => pair.before == point and pair.now.depth == point.depth)?.now
+    if before.printed.has(point) { expect same is some(kept) and now.printed.has(kept) }
+    if before.referral(point) is not none {
+      expect same is some(kept) and now.referral(kept) is not none
+    }
   }
 
   // So it has nothing to undo, too.
@@ -150,6 +174,8 @@ test "a first selection that's carried over to its own survey stays as it is" (
   earlier = Draft.new(survey_of(points), setup.rules)
   carried = carry_over(earlier, survey_of(points), setup.rules) else panic("all have successors")
   expect model_of(carried.draft) == model_of(earlier)
+  expect changes_table(earlier) is none
+  expect changes_table(carried.draft) == "line,x,y,depth,old_line,old_depth,change,note\n"
 }
 
 test "a rock that was kept isn't asked about again, unless it has risen" {
@@ -158,4 +184,12 @@ test "a rock that was kept isn't asked about again, unless it has risen" {
   (depth, spots) = each((Meters.units(2500), 0), (Meters.units(2499), 1))
   carried = carry_over(earlier, seabed_with([(100, 100, depth), (140, 100, 2)]), Rules {})
   expect carried?.draft.spots().size == spots
+}
+
+test "an old note can't run as a formula" {
+  soundings = [sounding_at(2, 0, 0, 2), sounding_at(3, 0, 130, 9), sounding_at(4, 0, 90, 5)]
+  var earlier = Draft.new(soundings, Rules {})
+  earlier.refer(earlier.spots()[0], "=wreck")
+  carried = carry_over(earlier, soundings[..2], Rules {}) else panic("two have successors")
+  expect changes_table(carried.draft) is some(text) and text.contains("'=wreck")
 }

@@ -79,3 +79,40 @@ pub fn carried_model(earlier: Model, survey: [Sounding], rules: Rules) -> Model 
 
   next
 }
+
+fn cell(millimeters: Int?) -> Text { millimeters.map(each => "{F64(each) / 1000.0}") else "" }
+
+// Returns the row of changes.csv for a pair of soundings, or for one that has no partner.
+fn change_row(earlier: Model, before: Sounding?, next: Model, now: Sounding?) -> List<Text>? {
+  was_label = earlier.printed.any(label => before == label)
+  referral = earlier.referrals.first_where(each => each.lines.any(line => before?.line == line))
+  is_printed = next.printed.any(label => now == label)
+  reasons = [
+    ("gone", (was_label or referral is not none) and now is none),
+    ("displaced", was_label and not is_printed),
+    ("added", is_printed and not was_label),
+    ("changed", (was_label or referral is not none) and now?.depth != before?.depth),
+  ]
+
+  (change, _) = try reasons.first_where(reason => reason.1)
+  [
+    now.map(each => "{each.line}") else "",
+    cell(now?.x else before?.x),
+    cell(now?.y else before?.y),
+    cell(now?.depth),
+    before.map(each => "{each.line}") else "",
+    cell(before?.depth),
+    change,
+    referral?.note else "",
+  ]
+}
+
+pub fn change_rows(earlier: Model, next: Model) -> List<List<Text>> {
+  pairs = pairs_of(earlier.survey, next.survey)
+  old_rows = earlier.survey.filter_map(before => {
+    change_row(earlier, before, next, pairs.first_where(pair => pair.before == before)?.now)
+  })
+
+  unmatched = next.survey.filter(now => pairs.all(pair => pair.now != now))
+  old_rows + unmatched.filter_map(now => change_row(earlier, none, next, now))
+}

@@ -77,7 +77,7 @@ pub fn find(
   found
 }
 
-fn positions_by_line(referrals: [Referral]) -> Map<Line, Size> {
+pub fn positions_by_line(referrals: [Referral]) -> Map<Line, Size> {
   var positions = Map<Line, Size>()
   for position, referral in referrals {
     for line in referral.lines { positions[line] = position }

@@ -1,4 +1,5 @@
 // A chart in progress, and the decisions that the cartographer can make about it.
+import ./changes { Change }
 import ./chart { Chart }
 import ./concerns { Concern, Referral, Spot, flags, misleads }
 import ./labels { Labels, is_nearest, overlap }
@@ -20,6 +21,8 @@ pub type Draft {
   // Soundings that lost a collision when they were proposed, and haven't been decided since.
   pub readonly crowded: Set<Line>,
   pub readonly referrals: List<Referral> = [],
+  // What carrying it over changed, or none if it began as a first selection.
+  pub readonly changes: Frozen<List<Change>>? = none,
   // Each step comes with the sounding that it was about.
   history: List<(Sounding, Step)> = [],
 }
@@ -29,6 +32,9 @@ pub type Draft {
   claim every method {
     @chart.survey.value == old @chart.survey.value and @rules == old @rules
   }
+
+  // Nor does any alter the record of what was carried over.
+  claim every method { @changes == old @changes }
 
   // One that's refused changes nothing at all.
   claim every method {
@@ -61,12 +67,13 @@ pub fn Draft.carried(
   rules: Rules,
   selection: Selection,
   take referrals: List<Referral>,
+  take changes: List<Change>,
 ) -> Draft {
   proved require selection.labels.scale == rules.scale
   proved require every label in selection.labels.printed { soundings.has(label) }
 
   chart = Chart.new(soundings, selection.labels)
-  Draft { rules, chart, crowded: Set.of(selection.crowded), referrals }
+  Draft { rules, chart, crowded: Set.of(selection.crowded), referrals, changes: Frozen.of(changes) }
 }
 
 // What a draft needs besides its survey. It names soundings by their lines, so that editing a saved
@@ -76,11 +83,13 @@ pub data Choices {
   printed: List<Line>,
   crowded: List<Line>,
   referrals: List<Referral>,
+  changes: Frozen<List<Change>>? = none,
 }
 
 pub spec fn describes(choices: Choices, current: Draft) -> Bool {
   choices.rules == current.rules
     and choices.referrals == current.referrals
+    and choices.changes == current.changes
     and (every line: Line { choices.crowded.has(line) == current.crowded.has(line) })
     and (every label in current.chart.labels.printed { choices.printed.has(label.line) })
     and every line in choices.printed {
@@ -93,6 +102,7 @@ pub spec fn are_alike(a: Draft, b: Draft) -> Bool {
   a.rules == b.rules
     and a.chart.survey.value == b.chart.survey.value
     and a.referrals == b.referrals
+    and a.changes == b.changes
     and (every line: Line { a.crowded.has(line) == b.crowded.has(line) })
     and every each: Sounding {
       a.chart.labels.printed.has(each) == b.chart.labels.printed.has(each)
@@ -110,7 +120,8 @@ pub fn Draft.choices(self) -> Choices {
   claim describes(result, self)
 
   printed = @chart.labels.printed.map(label => label.line)
-  Choices { rules: @rules, printed, crowded: @crowded.keys().sorted(), referrals: @referrals }
+  crowded = @crowded.keys().sorted()
+  Choices { rules: @rules, printed, crowded, referrals: @referrals, changes: @changes }
 }
 
 // Returns none if the choices couldn't have been made about these soundings.
@@ -119,11 +130,14 @@ pub fn Draft.resume(take soundings: List<Sounding>, choices: Choices) -> Draft? 
     resumed.chart.survey.value == soundings and describes(choices, resumed)
   }
 
-  Choices { rules, printed, crowded, referrals } = choices
+  Choices { rules, printed, crowded, referrals, changes } = choices
   referred = referrals.flat_map(referral => referral.lines)
   if printed.is_empty() or referrals.any(referral => referral.lines.is_empty()) { return none }
   if not are_distinct_lines(soundings, printed + crowded) { return none }
   if not are_distinct_lines(soundings, referred) { return none }
+  if changes is some(rows) and not are_distinct_lines(soundings, rows.filter_map(row => row.line)) {
+    return none
+  }
 
   var placed = Labels.new(rules.scale)
   for at, line in printed {
@@ -135,7 +149,7 @@ pub fn Draft.resume(take soundings: List<Sounding>, choices: Choices) -> Draft? 
     if not placed.add(try at_line(soundings, line)) { return none }
   }
 
-  Draft { rules, chart: Chart.new(soundings, placed), crowded: Set.of(crowded), referrals }
+  Draft { rules, chart: Chart.new(soundings, placed), crowded: Set.of(crowded), referrals, changes }
 }
 
 fn are_distinct_lines(soundings: [Sounding], lines: [Line]) -> Bool {
@@ -162,6 +176,10 @@ pub fn Draft.spots(self) -> List<Spot> {
 
 // Returns none if the sounding hasn't been referred.
 pub fn Draft.note_on(self, concern: Concern) -> Str? { @referrals[try concern.referral].note }
+
+pub fn Draft.sounding_at(self, line: Line) -> Sounding {
+  at_line(@chart.survey.value, line) else panic("a draft only names lines of its own survey")
+}
 
 pub fn Draft.is_printed(self, point: Sounding) -> Bool { @chart.labels.nearest(point) == point }
 

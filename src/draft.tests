@@ -119,6 +119,7 @@ test "choices that overlap, repeat or name no sounding are refused" {
     Choices { ..good, referrals: [Referral { note: "", lines: [] }] },
     Choices { ..good, referrals: [Referral { note: "", lines: [3, 3] }] },
     Choices { ..good, referrals: [Referral { note: "", lines: [9] }] },
+    Choices { ..good, changes: Frozen.of([Change { kind: :added, line: 9, before: none }]) },
   )
 
   expect Draft.resume(soundings, bad) is none

@@ -1,5 +1,6 @@
-// The two tables that a draft is handed on as. `line` is a line of the survey file.
+// The tables that a draft is handed on as. `line` is a line of the survey file.
 import csv
+import ./changes { Change }
 import ./concerns { Concern }
 import ./draft { Draft }
 import ./meters
@@ -51,5 +52,29 @@ pub fn concerns_table(current: Draft) -> Text {
     }
   }
 
+  out.take_text()
+}
+
+const change_columns: List<Text> = ["old_line", "old_depth", "change", "note"]
+
+fn change_cells(current: Draft, change: Change) -> List<Text> {
+  new_cells = if change.line is some(line) {
+    sounding_cells(current.sounding_at(line))
+  } else {
+    gone = change.before else panic("a change is about some sounding")
+    ["", meters.text(gone.x), meters.text(gone.y), ""]
+  }
+
+  old_line = change.before.map(before => "{before.line}") else ""
+  old_depth = change.before.map(before => meters.text(before.depth)) else ""
+  new_cells + [old_line, old_depth, change.kind.name, change.note]
+}
+
+// Returns none if the draft wasn't carried over from another.
+pub fn changes_table(current: Draft) -> Text? {
+  changes = try current.changes
+  var out = csv.Writer.for_people(',', line_ending: :lf)
+  out.write_row(sounding_columns + change_columns)
+  for change in changes.value { out.write_row(change_cells(current, change)) }
   out.take_text()
 }
