@@ -70,6 +70,10 @@ fn change_cells(current: Draft, change: Change) -> List<Text> {
   new_cells + [old_line, old_depth, change.kind.name, change.note]
 }
 
+pub fn is_changes_table(contents: [u8]) -> Bool {
+  contents.starts_with((sounding_columns + change_columns).join(","))
+}
+
 // Returns none if the draft wasn't carried over from another.
 pub fn changes_table(current: Draft) -> Text? {
   changes = try current.changes

@@ -1,4 +1,4 @@
-// The folder that a draft is saved in: two tables to hand on, and a file to resume from.
+// The folder that a draft is saved in: the tables to hand on, and a file to resume from.
 import codec
 import file_details
 import io
@@ -10,6 +10,7 @@ import ./sounding { Sounding }
 import ./survey { has_distinct_lines }
 
 const draft_file = "draft.json"
+const changes_file = "changes.csv"
 const concerns_file = "concerns.csv"
 const selection_file = "selection.csv"
 
@@ -33,7 +34,7 @@ pub fn Storage.new(take folder: Path, survey_file: [u8]) -> Storage {
 }
 
 pub table Problem | message: LogLine {
-  other_files     | "it has a selection.csv or concerns.csv that isn't part of a draft"
+  other_files     | "it has a selection.csv, concerns.csv or changes.csv that isn't part of a draft"
   other_survey    | "its draft was made from another survey, or the survey has been changed"
   damaged         | "its draft.json is damaged"
 }
@@ -45,7 +46,7 @@ pub Problem is Shown {
 // Returns none if nothing has been saved here.
 pub fn Storage.load(edit self, soundings: [Sounding]) -> Draft? {
   contents = io.read("{@folder}/{draft_file}") catch io.Error { reason: :missing, .. } {
-    if @has(selection_file) or @has(concerns_file) { fail Problem.other_files }
+    if @has_any_table() { fail Problem.other_files }
     return none
   }
 
@@ -64,7 +65,7 @@ fn Storage.decode(self, contents: [u8], soundings: [Sounding]) -> Draft {
   Draft.resume(soundings, saved.choices) else fail Problem.damaged
 }
 
-// **A resumed draft has the tolerance, the labels and the referrals that were saved.**
+// **A resumed draft has the tolerance, the labels, the referrals and the changes that were saved.**
 pub proof fn resumes_as_saved(folder: Storage, current: Draft) {
   require has_distinct_lines(current.chart.survey.value)
   claim if folder.decode(folder.encode(current), current.chart.survey.value) returns resumed {
@@ -79,16 +80,38 @@ pub proof fn resumes_as_saved(folder: Storage, current: Draft) {
 
 fn Storage.has(self, name: Str) -> Bool { io.exists("{@folder}/{name}") }
 
-fn tables_of(current: Draft) -> List<(Str, Text)> {
-  [
-    (concerns_file, reports.concerns_table(current)),
-    (selection_file, reports.selection_table(current)),
-  ]
+fn Storage.has_any_table(self) -> Bool {
+  @has(selection_file) or @has(concerns_file) or @has(changes_file)
 }
 
-// Returns true if both tables can be read, and are just what a save of this draft would write.
+// The selection comes last, as `replace_files` needs.
+fn tables_of(current: Draft) -> List<(Str, Text)> {
+  var tables: List<(Str, Text)> = [(concerns_file, reports.concerns_table(current))]
+  if reports.changes_table(current) is some(text) { tables.push((changes_file, text)) }
+  tables.push((selection_file, reports.selection_table(current)))
+  tables
+}
+
+// Returns true if this draft has no table of changes, and the folder has another draft's. Any other
+// file of that name may be hers, so it doesn't count.
+fn Storage.has_stray_changes(self, current: Draft) -> Bool {
+  if current.changes is not none { return false }
+  contents = io.read("{@folder}/{changes_file}") catch e {
+    if e.reason is :missing | :denied | :is_folder { return false }
+    fail e
+  }
+
+  reports.is_changes_table(contents)
+}
+
+// Returns true if the tables can be read, and are just what a save of this draft would leave.
 pub fn Storage.has_tables_of(self, current: Draft) -> Bool {
-  tables_of(current).all(((name, text)) => io.read("{@folder}/{name}") == text) catch _ { false }
+  {
+    tables_of(current).all(((name, text)) => io.read("{@folder}/{name}") == text)
+      and not @has_stray_changes(current)
+  } catch _ {
+    false
+  }
 }
 
 // Saves in the folder, or in a new one inside it if another draft has taken this one's place. The
@@ -107,6 +130,7 @@ pub fn Storage.save(edit self, current: Draft) {
 
   if occupant is :no_draft { io.make_folders(@folder) }
   stage_files(@folder, files)
+  if @has_stray_changes(current) { io.remove("{@folder}/{changes_file}") }
 
   // A failure from here on may leave either draft.json.
   written = digest(text)
@@ -151,8 +175,8 @@ fn stage_files(folder: Path, files: [(Str, Text)]) {
   }
 }
 
-// Three files can't be replaced in one step. So the selection is the first to go and the last to
-// come back, and is never there beside the concerns of another draft.
+// Several files can't be replaced in one step. So the selection is the first to go and the last to
+// come back, and is never there beside a table of another draft.
 fn replace_files(folder: Path, files: [(Str, Text)]) {
   io.remove("{folder}/{selection_file}")
   for (name, _) in files { io.rename("{folder}/.{name}.new", "{folder}/{name}") }

@@ -1,5 +1,6 @@
 import sim
 import system { FakeDisk, FakeLog }
+import ./carrying { carry_over }
 import ./rules { Rules }
 import ./survey
 
@@ -22,6 +23,12 @@ fn second_draft() -> Draft {
   current.refer(current.spots()[0], "wreck?")
   current.swap(current.spots()[0].shallowest())
   current
+}
+
+// It was carried over from a survey in which the 9 had this depth.
+fn carried_draft(old_depth: Str = "8") -> Draft {
+  earlier = Draft.new(survey.parse(survey_text.replace("130,9", "130,{old_depth}")), Rules {})
+  carry_over(earlier, survey.parse(survey_text), Rules {})?.draft else panic("all have successors")
 }
 
 // Returns the storage of a run that has saved this draft.
@@ -47,6 +54,41 @@ test "a saved draft loads again" {
   expect io.list_names("out") == ["concerns.csv", "draft.json", "selection.csv"]
 }
 
+test "a draft that was carried over loads again with its changes, even from a rescue" {
+  is_rescued = each(true, false)
+  path: Path = if is_rescued { "out/rescued-1" } else { "out" }
+  if is_rescued { _ = after_saving(first_draft()) }
+  _ = after_saving(carried_draft())
+  expect loaded(path) == carried_draft().choices()
+  expect io.list_names(path) == ["changes.csv", "concerns.csv", "draft.json", "selection.csv"]
+  expect io.read_text("{path}/changes.csv").lines()[1..] == ["4,0,130,9,4,8,changed,"]
+}
+
+test "a draft that wasn't carried over is saved just as it was before any could be" {
+  choices = `{"rules":{"scale":10000,"tolerance":500,"spacing":12},"printed":[2,4],`
+    + `"crowded":[],"referrals":[]}`
+  text = `{"survey_sha256":"` + digest(survey_text) + `","choices":` + choices + "}\n"
+  io.save("out/draft.json", text)
+  expect loaded() == first_draft().choices() and storage().encode(first_draft()) == text
+}
+
+test "changes that couldn't have come from carrying are refused as damaged" {
+  _ = after_saving(carried_draft())
+  (good, bad) = each((`"changed","line":4`, `"changed","line":7`), ("changed", "gone"))
+  io.save("out/draft.json", io.read_text("out/draft.json").replace(good, bad))
+  expect loaded() fails Problem.damaged
+}
+
+test "a save removes another draft's changes.csv, but no other file of that name" {
+  var folder = after_saving(first_draft())
+  is_stray = each(true, false)
+  text = if is_stray { reports.changes_table(carried_draft()) } else { "line,x,y,depth\n" }
+  io.save("out/changes.csv", text else panic("it was carried over"))
+  expect folder.has_tables_of(first_draft()) != is_stray
+  folder.save(first_draft())
+  expect folder.has_tables_of(first_draft()) and folder.has(changes_file) != is_stray
+}
+
 test "a draft of another survey is refused" {
   _ = after_saving(first_draft())
   changed = survey_text.replace("0,90,5", "0,90,1")
@@ -62,7 +104,7 @@ test "a damaged draft is refused" {
 }
 
 test "someone else's tables aren't taken over" {
-  io.save("out/{each(selection_file, concerns_file)}", "mine")
+  io.save("out/{each(selection_file, concerns_file, changes_file)}", "mine")
   expect loaded() fails Problem.other_files
 }
 
@@ -100,6 +142,21 @@ test "saves that fail at any point don't make the run's draft another's" (later:
   folder.save(current)
   expect loaded() == current.choices() and has_both_tables()
   expect io.list_names("out") == ["concerns.csv", "draft.json", "selection.csv"]
+}
+
+test "wherever a save fails, a selection is only ever beside its own changes" {
+  drafts = [carried_draft(), each(carried_draft("7"), second_draft())]
+  var folder = after_saving(drafts[0])
+  if drafts[1].changes is none { io.remove("out/draft.json") }
+  calls = each(0..=most_calls)
+  is_met = save_with_fault(edit folder, drafts[1], calls)
+  expect if calls == 0 { is_met } else { calls < most_calls or not is_met }
+  if folder.has(draft_file) and folder.has(selection_file) {
+    expect drafts.any(each => each.choices() == loaded() and folder.has_tables_of(each))
+  }
+
+  folder.save(drafts[1])
+  expect loaded() == drafts[1].choices() and folder.has_tables_of(drafts[1])
 }
 
 test "a rescue that fails at any point leaves the other draft alone, and can be tried again" {
