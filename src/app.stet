@@ -48,10 +48,14 @@ pub type App {
     if old @saving is :changed or not identical(@draft, old @draft) { @saving is :changed }
   }
 
-pub fn App.new(take current: Draft, saving: Saving = :unwritten) -> App {
+pub fn App.new(
+  take current: Draft,
+  saving: Saving = :unwritten,
+  take notice: Notice? = none,
+) -> App {
   claim identical(result.draft.value, current) and result.saving == saving
 
-  App { spots: Frozen.of(current.spots()), draft: Frozen.of(current), saving }
+  App { spots: Frozen.of(current.spots()), draft: Frozen.of(current), saving, notice }
 }
 
 // These return none if the queue is empty.

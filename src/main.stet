@@ -1,4 +1,4 @@
-// soundings SURVEY FOLDER
+// soundings SURVEY FOLDER [--from OLD_FOLDER --from-survey OLD_SURVEY]
 //
 // Thins a depth survey into the numbers of a chart, and asks about what it couldn't settle.
 import cli
@@ -9,6 +9,7 @@ import terminal
 import unix
 import extra/term_ui as ui
 import ./app { App, Saving }
+import ./carrying { carry_over }
 import ./draft { Draft }
 import ./labels { Scale }
 import ./meters { Meters }
@@ -17,6 +18,7 @@ import ./sounding { Sounding }
 import ./storage { Storage }
 import ./survey
 import ./view
+import ./wording
 
 type ToleranceInMeters = Meters where 0 <= it <= 12_000
 
@@ -29,7 +31,10 @@ data Options {
   // flag an omitted point that's shallower by more than this (default 0.5)
   tolerance: ToleranceInMeters?,
   spacing: Spacing?,  // keep printed depths this far apart on paper (default 12)
-}
+  // carry over the draft that's there, with its scale, tolerance and spacing unless they're given
+  from: cli.File?,
+  from_survey: cli.File?,  // the survey that the old draft was made from
+} where (from is none) == (from_survey is none), "--from and --from-survey go together"
 
 Options is cli.Cli {
   survey as "SURVEY"
@@ -37,6 +42,8 @@ Options is cli.Cli {
   scale as "--scale N"
   tolerance as "--tolerance METERS"
   spacing as "--spacing MM"
+  from as "--from OLD_FOLDER"
+  from_survey as "--from-survey OLD_SURVEY"
 }
 
 // Returns these rules, with those that the command line gives in their place.
@@ -66,15 +73,13 @@ fn run_on_screen(edit work: Work) -> (ui.Ending, unix.SignalKind?) {
 }
 
 // Returns the soundings, and the storage that's tied to them.
-fn read_survey(options: Options) -> (List<Sounding>, Storage) {
-  contents = io.read(options.survey.path()) catch e {
-    fail Failure { message: "can't read the survey: {e}" }
-  }
+fn read_survey(name: LogLine, file: Path, take folder: Path) -> (List<Sounding>, Storage) {
+  contents = io.read(file) catch e { fail Failure { message: "can't read {name}: {e}" } }
 
   // Other columns may be in any encoding. A stray byte in one that's used still refuses its row.
   text = contents.utf8_lossy()
-  soundings = survey.parse(text) catch e { fail Failure { message: "can't use the survey: {e}" } }
-  (soundings, Storage.new(options.folder.path(), contents))
+  soundings = survey.parse(text) catch e { fail Failure { message: "can't use {name}: {e}" } }
+  (soundings, Storage.new(folder, contents))
 }
 
 // Keeps a second run from saving over this one's decisions.
@@ -83,6 +88,34 @@ fn lock(folder: Path) -> io.Lock {
   io.lock("{folder}/", 0s) catch io.Error { reason: :busy, .. } {
     fail Failure { message: "that draft is already open in another run" }
   }
+}
+
+// Reads a draft as resuming it would, but makes and changes nothing. The lock is shared, which
+// needs no right to write there, and is still refused while another run has the draft open.
+fn read_old_draft(file: Path, path: Path) -> Draft {
+  var (soundings, folder) = read_survey("the old survey", file, path)
+  saved = {
+    _lock = io.Folder.open_to_read(path).lock(0s, shared: true)
+    folder.load(soundings)
+  } catch e {
+    message: LogLine = match e {
+      io.Error { reason: :busy, .. } => "the old draft is open in another run"
+      io.Error(reason) => "can't use the old folder: {reason}"
+      storage.Problem(problem) => "can't use the old folder: {problem}"
+    }
+
+    fail Failure { message }
+  }
+
+  saved else fail Failure { message: "the old folder has no draft" }
+}
+
+fn begin_from(earlier: Draft, take soundings: List<Sounding>, options: Options) -> App {
+  carried = carry_over(earlier, soundings, options.applied_to(earlier.rules))
+    else fail Failure { message: "no sounding of the old survey is at a place in the new one" }
+
+  notice = wording.carried_over(earlier, carried)
+  App.new(carried.draft, notice: :done(notice))
 }
 
 fn resume_or_begin(take soundings: List<Sounding>, edit folder: Storage, options: Options) -> App {
@@ -108,16 +141,34 @@ fn resume_or_begin(take soundings: List<Sounding>, edit folder: Storage, options
   App.new(saved, saving)
 }
 
+fn open(options: Options) -> (Work, io.Lock) {
+  earlier = if options.from is some(path) and options.from_survey is some(file) {
+    some(read_old_draft(file.path(), path.path()))
+  } else {
+    none
+  }
+
+  var (soundings, folder) = read_survey("the survey", options.survey.path(), options.folder.path())
+  if earlier is some(old_draft) {
+    // This comes before the lock, so that no folder is made if it's refused.
+    app = begin_from(old_draft, soundings, options)
+    held = lock(folder.folder)
+    folder.check_is_unused()
+    return (Work { app, folder }, held)
+  }
+
+  held = lock(folder.folder)
+  app = resume_or_begin(soundings, edit folder, options)
+  (Work { app, folder }, held)
+}
+
 fn run(options: Options) -> ui.Ending {
   // The survey that all the other claims speak of is the one that was read.
   claim before run_on_screen(work) {
     last survey.parse returned soundings and work.app.draft.chart.survey.value == soundings
   }
 
-  var (soundings, folder) = read_survey(options)
-  _lock = lock(folder.folder)
-  app = resume_or_begin(soundings, edit folder, options)
-  var work = Work { app, folder }
+  var (work, _lock) = open(options)
 
   // The screen still gets these signals. Once it has closed, none can cut the last save short.
   sockets.ignore_signals([:int, :term, :hup, :quit], () => {
@@ -148,6 +199,10 @@ fn main() -> u8 {
   ending = run(options) catch e {
     return match e {
       Failure(failure) => io.report(1, "soundings: {failure.message}")
+      storage.Problem(problem) if problem is :other_survey => {
+        advice: LogLine = "To carry it over, give a new folder, with --from and --from-survey"
+        io.report(1, "soundings: can't use the folder: {problem}. {advice}")
+      }
       storage.Problem(problem) => io.report(1, "soundings: can't use the folder: {problem}")
       io.Error(reason) => io.report(1, "soundings: can't use the folder: {reason}")
     }

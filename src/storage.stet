@@ -37,6 +37,7 @@ pub table Problem | message: LogLine {
   other_files     | "it has a selection.csv, concerns.csv or changes.csv that isn't part of a draft"
   other_survey    | "its draft was made from another survey, or the survey has been changed"
   damaged         | "its draft.json is damaged"
+  has_draft       | "it already has a draft. To resume that, leave out --from and --from-survey"
 }
 
 pub Problem is Shown {
@@ -53,6 +54,12 @@ pub fn Storage.load(edit self, soundings: [Sounding]) -> Draft? {
   opened = @decode(contents, soundings)
   @own_drafts = [digest(contents)]
   opened
+}
+
+// Fails unless a new draft can begin here.
+pub fn Storage.check_is_unused(self) {
+  if @has(draft_file) { fail Problem.has_draft }
+  if @has_any_table() { fail Problem.other_files }
 }
 
 fn Storage.encode(self, current: Draft) -> Text {

@@ -1,4 +1,5 @@
-// The sentences that describe a spot.
+// The sentences that describe a spot, and what was carried over.
+import ./carrying { Carried }
 import ./concerns { Concern, Spot }
 import ./draft { Draft }
 import ./meters
@@ -69,6 +70,14 @@ pub fn offer(current: Draft, wanted: Sounding) -> Text {
   warning = if loses_shoal { ", and loses a shallower depth" } else { "" }
   "{adding} Swap drops {figures(dropped)}{warning}."
 }
+
+pub fn carried_over(earlier: Draft, carried: Carried) -> Text {
+  labels = share(carried.labels, earlier.chart.labels.printed.size)
+  referrals = share(carried.draft.referrals.size, earlier.referrals.size)
+  "{labels} labels and {referrals} referrals were carried over."
+}
+
+fn share(part: Size, whole: Size) -> Text { "{part.with_commas()} of {whole.with_commas()}" }
 
 test "a point is placed by the nearest of eight directions" {
   origin = Sounding { line: 2, x: 0, y: 0, depth: 0 }
