@@ -86,6 +86,7 @@ fn carried_referrals(earlier: Draft, matching: Matching, tolerance: Tolerance) -
 fn old_changes(earlier: Draft, matching: Matching, printed: Set<Sounding>) -> List<Change> {
   labels = Set.of(earlier.chart.labels.printed)
   referral_of = positions_by_line(earlier.referrals)
+  succeeded_by_labels = Set.of(printed.filter_map(label => matching.predecessor(label)?.line))
   var changes = List<Change>()
   for before in earlier.chart.survey.value {
     note = referral_of.get(before.line).map(position => earlier.referrals[position].note)
@@ -96,6 +97,9 @@ fn old_changes(earlier: Draft, matching: Matching, printed: Set<Sounding>) -> Li
     } else {
       :referred
     }
+
+    // This only saves time, since most soundings have no part in either draft.
+    if role is :neither and not succeeded_by_labels.has(before.line) { continue }
 
     now = matching.successor(before)
     is_printed = now is some(successor) and printed.has(successor)
