@@ -1,6 +1,7 @@
 #!/usr/bin/env python3
 """Works on a million soundings in the built program, on a pseudo-terminal, and then checks the
-saved tables against the spec's three promises, with none of the program's own code."""
+saved tables against the spec's three promises, with none of the program's own code. Then it
+carries the draft over to a corrected survey, and checks that too."""
 import csv
 import math
 import os
@@ -62,6 +63,31 @@ def check_tables():
     assert {row["note"] for row in listed if row["status"] == "referred"} == {"wreck?"}
 
 
+def decided(folder):
+    """Returns the printed soundings, and the referred ones."""
+    referred = (row for row in rows(f"{folder}/concerns.csv") if row["status"] == "referred")
+    return list(rows(f"{folder}/selection.csv")), list(referred)
+
+
+def check_nothing_lost():
+    changes = list(rows("out/changes.csv"))
+    assert {row["change"] for row in changes} == {"gone", "displaced", "added", "changed"}
+    listed = {row["old_line"] for row in changes}
+    for earlier, later in zip(decided("old"), decided("out")):
+        kept = set(map(point, later))
+        assert all(point(row) in kept or row["line"] in listed for row in earlier)
+
+
+def corrected_rows():
+    """Leaves out some of the old rows, deepens others, adds a rock, and reverses them all."""
+    for line, row in reversed(list(enumerate(Path("old.csv").read_text().splitlines()[1:]))):
+        place, depth = row.rsplit(",", 1)
+        if line % 101 != 0:
+            yield f"{place},{Decimal(depth) + (Decimal('0.2') if line % 7 == 0 else 0)}\n"
+    label = next(rows("old/selection.csv"))
+    yield f"{label['x']},{Decimal(label['y']) + 1},-1\n"
+
+
 with open("survey.csv", "w") as file:
     maker = Path(__file__).resolve().parent.parent / "samples" / "make_survey.py"
     subprocess.run([sys.executable, maker, str(SIDE), str(SIDE), "6"], stdout=file, check=True)
@@ -89,3 +115,15 @@ run.program.terminate()
 assert run.wait() == -signal.SIGTERM
 assert Path("out/selection.csv").read_text() != saved
 check_tables()
+
+os.rename("survey.csv", "old.csv")
+os.rename("out", "old")
+Path("survey.csv").write_text("x,y,depth\n" + "".join(corrected_rows()))
+old_files = {path: path.read_bytes() for path in Path("old").iterdir()}
+run = Run("--from", "old", "--from-survey", "old.csv")
+run.press(b"", b"carried")
+os.write(run.keyboard, b"qy")
+assert run.wait() == 0
+assert old_files == {path: path.read_bytes() for path in Path("old").iterdir()}
+check_tables()
+check_nothing_lost()

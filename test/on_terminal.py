@@ -11,10 +11,10 @@ import time
 
 
 class Run:
-    def __init__(self):
+    def __init__(self, *options):
         self.keyboard, terminal = pty.openpty()
         fcntl.ioctl(terminal, termios.TIOCSWINSZ, struct.pack("4H", 24, 80, 0, 0))
-        command = [os.environ["PROGRAM"], "survey.csv", "out"]
+        command = [os.environ["PROGRAM"], "survey.csv", "out", *options]
         self.program = subprocess.Popen(command, stdin=terminal, stdout=terminal)
         os.close(terminal)
 
