@@ -78,6 +78,10 @@ pub fn find(
 }
 
 pub fn positions_by_line(referrals: [Referral]) -> Map<Line, Size> {
+  claim every referral in referrals {
+    every line in referral.lines { result.has(line) }
+  }
+
   var positions = Map<Line, Size>()
   for position, referral in referrals {
     for line in referral.lines { positions[line] = position }

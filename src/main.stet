@@ -93,6 +93,8 @@ fn lock(folder: Path) -> io.Lock {
 // Reads a draft as resuming it would, but makes and changes nothing. The lock is shared, which
 // needs no right to write there, and is still refused while another run has the draft open.
 fn read_old_draft(file: Path, path: Path) -> Draft {
+  claim never uses files except [files.read, io.Folder.lock]
+
   var (soundings, folder) = read_survey("the old survey", file, path)
   saved = {
     _lock = io.Folder.open_to_read(path).lock(0s, shared: true)
@@ -111,6 +113,15 @@ fn read_old_draft(file: Path, path: Path) -> Draft {
 }
 
 fn begin_from(earlier: Draft, take soundings: List<Sounding>, options: Options) -> App {
+  claim if succeeds { result.draft.chart.survey.value == soundings }
+
+  // Each rule is the one that's given, or else the old draft's.
+  claim if succeeds {
+    result.draft.rules.tolerance == (options.tolerance?.units else earlier.rules.tolerance)
+      and result.draft.rules.scale == (options.scale else earlier.rules.scale)
+      and result.draft.rules.spacing == (options.spacing else earlier.rules.spacing)
+  }
+
   carried = carry_over(earlier, soundings, options.applied_to(earlier.rules))
     else fail Failure { message: "no sounding of the old survey is at a place in the new one" }
 

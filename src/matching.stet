@@ -3,13 +3,15 @@ import ./rules { Tolerance }
 import ./sounding { Sounding }
 
 // Both surveys, by place, and at each place from the shallowest down.
-pub type Matching { earlier: List<Sounding>, later: List<Sounding> }
+pub type Matching { earlier: List<Sounding>, pub readonly later: List<Sounding> }
 
 fn place(point: Sounding) -> (Int, Int) { (point.x, point.y) }
 
 fn order(point: Sounding) -> (Int, Int, Int, Int) { (point.x, point.y, point.depth, point.line) }
 
 pub fn Matching.new(earlier: [Sounding], later: [Sounding]) -> Matching {
+  claim every each in result.later { later.has(each) }
+
   Matching { earlier: earlier.sorted_by(order), later: later.sorted_by(order) }
 }
 
@@ -24,7 +26,11 @@ fn first_at(point: Sounding, soundings: [Sounding]) -> Size {
   soundings.partition_point(each => place(each) < place(point))
 }
 
-pub fn Matching.successor(self, before: Sounding) -> Sounding? { partner(before, @earlier, @later) }
+pub fn Matching.successor(self, before: Sounding) -> Sounding? {
+  claim if result is some(now) { @later.has(now) and now.x == before.x and now.y == before.y }
+
+  partner(before, @earlier, @later)
+}
 
 pub fn Matching.predecessor(self, now: Sounding) -> Sounding? { partner(now, @later, @earlier) }
 
