@@ -43,6 +43,28 @@ If the folder is renamed or deleted while it's open, a save makes it again. If a
 
 A million soundings open in about a second, whichever way the survey runs, and a decision then takes a tenth of one. Nine million take seven seconds and 1.2 GB. A chart that's far too tall for any paper is slower: 250,000 labels, in a strip 160 m from top to bottom, took ten seconds.
 
+## Carrying a draft over
+A draft belongs to one survey file, and to its scale, tolerance and spacing. To take your decisions to a corrected survey, or to other options, give a new folder:
+
+    tmp/main NEW.csv FOLDER --from OLD_FOLDER --from-survey OLD.csv
+
+**Keep the old survey file,** just as it was, and save the corrected one under another name. A draft can't be resumed or carried over without the file that it was made from.
+
+The options are the old draft's, unless you give others. The new draft opens unsaved, and the screen says how many labels and referrals were carried over. Once it's saved, resume it without `--from` and `--from-survey`. The old draft is left as it is, and undo doesn't reverse the carrying.
+
+Soundings are matched by their x and y, to the millimeter, so one whose position was corrected counts as gone, and as new. One that's new, or shallower than before by more than the tolerance, is never referred for you. It's flagged like any other. NOTES.md has the exact rules.
+
+Every save of the new draft also writes `changes.csv`, which later decisions don't alter. `old_line` is a line of the old survey, and `note` is the old referral's.
+
+| `change` | Means |
+|-|-|
+| `gone` | An old label or referred sounding isn't in the new survey |
+| `displaced` | An old label has no room now |
+| `added` | It's printed now, and wasn't before |
+| `changed` | An old label or referred sounding has another depth |
+
+A million soundings carry over in about a second, and nine million in ten seconds and 2 GB. It takes about twice as long as opening, so a million that are all printed, which open in six seconds, took fourteen.
+
 ## What's proved
 For every survey, after any decisions, and in a draft that was resumed from an edited file:
 - Every printed sounding is one of those that were read from the survey, with its own position and depth.
@@ -55,14 +77,23 @@ For every survey, after any decisions, and in a draft that was resumed from an e
 
 The first selection is also proved to print the survey's least depth. A `--scale` or `--tolerance` that's given is proved never to be ignored.
 
-A draft that's resumed from the text of its `draft.json` is proved to have the rules, labels, crowded soundings and referrals that were saved. That supposes that no two soundings share a line of the survey. This, and that a saved draft is accepted at all, are only tested.
+All of that list holds for a draft that was carried over, too. As it arrives, these are also proved:
+- It prints the new survey's least depth, and each option is the one that was given, or else the old draft's.
+- Each old label is among the draft's changes, or that depth is still printed at that place. The same goes for each referred sounding, supposing that no two share a line of the old survey.
+- A sounding is referred only where the old draft referred one that was no more than the tolerance deeper.
+
+No decision or undo alters those changes. Pairing off soundings that share a place, and writing the changes as a table, are only tested.
+
+A draft that's resumed from the text of its `draft.json` is proved to have the rules, labels, crowded soundings, referrals and changes that were saved. That supposes that no two soundings share a line of the survey. This, and that a saved draft is accepted at all, are only tested.
 
 A survey that's accepted is proved to have no depth of -999 or 9999 m. The other proofs begin once the survey has been read into numbers, and end before anything is drawn or put in a file.
 
 ## What's only tested
 - Reading the survey, rounding it down to the millimeter, and what's said of a bad row.
-- The two saved tables. Every cell is compared with a plain model (src/model.tests), after generated decisions and under several scales and tolerances.
+- selection.csv and concerns.csv. Every cell is compared with a plain model (src/model.tests), after generated decisions and under several scales and tolerances.
 - Which decisions are accepted, which labels a swap drops, undo, the order of the queue, and that it flags nothing else as a hidden shallow. These use the same model.
+- What carrying over prints, crowds and refers, whether any sounding matches, and every cell of changes.csv. These are compared with another plain model (src/carrying_model.tests), after generated decisions and corrections.
+- That carrying over leaves the old draft's files and both surveys as they were, and each way that it's refused.
 - That a label's text is its charted depth and has the expected number of characters. This is tried for every figure that can be printed.
 - The spacing of the first selection, and finding shoals and crowded spots.
 - That each key does what it says, that the arrows bring every concern onto the screen, that its sentences are shown whole, and the map.
@@ -71,4 +102,4 @@ A survey that's accepted is proved to have no depth of -999 or 9999 m. The other
 - That a save replaces no draft but the run's own, and can be resumed from. This is tried after generated moves, edits and other drafts, with every way of saving, and after a failure at each step of a save.
 - Writing and reading the folder's files. `stet test --thorough` tries every single fault that the simulator has for a small save, and a kill, a power cut, a failing disk and a signal at each of its steps in the whole program. It doesn't try every combination of faults.
 
-test/large_survey.py runs the built program on a million soundings, and checks the saved files with its own arithmetic. test/survey_shapes.py times it on long, bent and sparse surveys.
+test/large_survey.py runs the built program on a million soundings, carries the draft over to a corrected survey, and checks the saved files with its own arithmetic. test/survey_shapes.py times both on long, bent and sparse surveys.
