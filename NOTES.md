@@ -1,14 +1,13 @@
 # Notes
 
 ## Open questions about the spec
-- **What becomes of a changes.csv beside a draft that wasn't carried over?** If it begins with that table's header, it's left over from another draft, so this one shows as not saved, and a save removes it. Any other file of that name is left alone, since it may be hers. With no draft in the folder, either kind is refused, like the other tables.
-- **Can a crowded sounding fill a gap?** No, since it's one of the crowded soundings that it has to be away from. So if the label that crowded it is gone, it stays in the queue, where it now has room.
+- **What should `f` do where labels have no room in the other unit?** A figure can be wider in feet, as 31 m is 101, so labels that fit in meters can collide. They must never overlap, so the switch *displaces* the deeper one: it comes off the chart and joins the queue as crowded, and the screen says how many did. The other way is to refuse the switch, but few charts deeper than 31 m could then be in feet, since no key just removes a label.
 
 ## Rules that must always hold
 1. Every printed depth is one that was measured, at the place where it was measured.
 2. A printed figure never shows deeper water than was measured.
-3. An omitted point that's shallower than its nearest printed neighbor by more than the tolerance is always flagged, whatever I swap, add, refer or undo.
-4. Selected labels never overlap.
+3. An omitted point that's shallower than its nearest printed neighbor by more than the tolerance is always flagged, whatever I swap, add, refer, switch or undo.
+4. Selected labels never overlap, in the unit that they're printed in.
 5. The shallowest point of the survey is always in the first selection.
 6. A saved selection always comes with its own list of concerns, and my decisions are there when I come back.
 7. No decision or undo changes the survey or the tolerance.
@@ -17,6 +16,9 @@
 10. Carrying over loses nothing silently. Each old label or referred sounding is still printed or referred at the same depth, or is in changes.csv.
 11. No fresh sounding arrives already referred, and every rule of a draft holds for the new survey, starting with its least depth printed.
 12. Carrying over never changes the old draft's files, or either survey.
+13. The unit that the screen and selection.csv give is always the one that their labels are in.
+14. A label in feet is less than a foot from the measured depth.
+15. A draft that I never switch saves the same tables as it did before there were feet.
 
 ## Other rules
 The owner has settled these:
@@ -27,9 +29,12 @@ The owner has settled these:
 - A sparse survey may have few crowded spots.
 - A depth is judged as a "no data" mark once it's rounded down to the millimeter, so 9999.0004 and -998.9996 are refused too.
 - Once a run has saved in the folder, only the draft.json that it last wrote there is its own. An earlier one that's put back is kept, and the save is rescued.
+- A changes.csv beside a draft that wasn't carried over is another draft's if it begins with that table's header. This one then shows as not saved, and a save removes it. Any other file of that name is left alone. With no draft in the folder, either kind is refused.
+- A crowded sounding never fills a gap when it's carried over. If the label that crowded it is gone, it stays in the queue.
+- It's fine that a million soundings that are all printed take some fourteen seconds to carry over.
 
 The rest:
-- Depths are rounded down to tenths of a meter in less than 21 m of water, to halves in less than 31 m, and otherwise to whole meters. A drying height is printed with a minus sign.
+- In meters, labels are rounded down to tenths of a meter in less than 21 m of water, to halves in less than 31 m, and otherwise to whole meters. A drying height is printed with a minus sign.
 - Positions and depths are kept to the millimeter, and further places are rounded down.
 - One bad row refuses the whole survey, as does a depth outside -9,000 to 12,000 m. So does a second column named x, y or depth. Other columns are ignored, and needn't be UTF-8.
 - A depth that comes to -999 or 9999 m is a bad row, even in a survey that already has a draft. The exit code is 1, and the message gives the line and says that it looks like a "no data" mark. Those values are fine as x or y.
@@ -50,6 +55,15 @@ The rest:
 - Only the folder that a run opened is closed to a second run. One that's made again can be opened twice, and whichever run saves there second is rescued.
 - Quitting doesn't look at the folder. If it's renamed after a save, the decisions are under its new name.
 - A resumed draft shows as not saved if any table isn't just what it would write, as after an edit by hand or with a draft.json from a backup. Quitting then offers to save.
+
+Labels in feet, with `f`:
+- A label in feet is a whole number at any depth. It's the measured depth over 0.3048 m, rounded toward shallower water, and a drying height keeps its minus sign.
+- Only labels' figures are in feet: on the map, in the sentences, and in selection.csv, whose last column is then `label_ft`. The screen always says which unit they're in.
+- Switching is a decision, so it needs saving and can be undone. It works when the queue is empty too. It and its undo stay on the chosen sounding, unless displacing a label takes that out of the queue.
+- New drafts are in meters, as are those that were saved with no unit. A draft keeps its unit when it's resumed or carried over.
+- A label's room is that of its figure in the draft's unit, when adding, swapping and carrying over. So one that was added in feet can be displaced by switching to meters.
+- A switch gives the labels room from the shallowest down, with the earlier line first among equals, and displaces those that have none.
+- `u` prints displaced labels again, and so does `f` if the switch is still this run's latest decision. Otherwise they stay in the queue.
 
 Carrying a draft over, with `--from` and `--from-survey`:
 - The scale, tolerance and spacing are the old draft's, unless given. Undo doesn't reverse the carrying.
