@@ -104,15 +104,16 @@ pub fn App.decide(edit self, decision: Decision) {
 // Returns a sentence that says what was done.
 fn apply(edit current: Draft, decision: Decision, spot: Spot, wanted: Sounding) -> Text {
   soundings = spot.concerns.size.with_noun("sounding", "soundings")
+  unit = current.unit()
   match decision {
     :add => {
       current.add(wanted)
-      "Added {figure(wanted.depth)}."
+      "Added {figure(wanted.depth, unit)}."
     }
     :swap => {
       dropped = current.swapped_for(wanted)
       current.swap(wanted)
-      "Swapped {figure(wanted.depth)} in for {wording.figures(dropped)}."
+      "Swapped {figure(wanted.depth, unit)} in for {wording.figures(dropped, unit)}."
     }
     :keep => {
       current.keep(spot)
@@ -151,7 +152,7 @@ pub fn App.undo(edit self) {
     return
   }
 
-  @replace_draft(next, "Undid the decision about {figure(subject.depth)}.")
+  @replace_draft(next, "Undid the decision about {figure(subject.depth, next.unit())}.")
   for position, spot in @spots.value {
     if spot.concerns.find_where(concern => concern.sounding == subject) is some(row) {
       (@position, @row) = (position, row)

@@ -90,7 +90,8 @@ pub fn carry_over(earlier: Draft, take soundings: List<Sounding>, rules: Rules) 
 
   labels = earlier.chart.labels.printed.filter_map(label => matching.successor(label))
   crowded = earlier.crowded.filter_map(line => matching.successor(earlier.sounding_at(line)))
-  placed = place(proposals(earlier, matching, soundings, rules, labels, crowded), rules.scale)
+  proposed = proposals(earlier, matching, soundings, rules, labels, crowded)
+  placed = place(proposed, rules.scale, earlier.unit())
   printed = Set.of(placed.labels.printed)
   still_crowded = crowded.filter(each => not printed.has(each)).map(each => each.line)
   selection = Selection { ..placed, crowded: placed.crowded + still_crowded }

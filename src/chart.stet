@@ -29,7 +29,9 @@ pub fn Chart.new(take survey: List<Sounding>, take placed: Labels) -> Chart {
 // Takes some labels off and prints others. Returns false, and changes nothing, if a new one isn't
 // in the survey or has no room, or if the chart would be left blank.
 pub fn Chart.exchange(edit self, dropped: [Sounding], added: [Sounding]) -> Bool {
-  claim @survey == old @survey and @labels.scale == old @labels.scale
+  claim @survey == old @survey
+    and @labels.scale == old @labels.scale
+    and @labels.unit == old @labels.unit
   claim result or self == old self
   claim if result {
     every each: Sounding {
@@ -41,7 +43,8 @@ pub fn Chart.exchange(edit self, dropped: [Sounding], added: [Sounding]) -> Bool
   var next = @labels
   next.remove(dropped)
   for at, label in added {
-    invariant next.scale == @labels.scale and every each in added[..at] { @survey.has(each) }
+    invariant next.scale == @labels.scale and next.unit == @labels.unit
+    invariant every each in added[..at] { @survey.has(each) }
     invariant every each: Sounding {
       next.printed.has(each)
         == (added[..at].has(each) or (@labels.printed.has(each) and not dropped.has(each)))

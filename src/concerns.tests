@@ -3,7 +3,7 @@ import ./samples { sounding_at }
 
 // Returns a chart that prints the first few soundings.
 fn chart_of(survey: [Sounding], printed: Size) -> Chart {
-  var placed = Labels.new(10_000)
+  var placed = Labels.new(10_000, :meters)
   for each in survey[..printed] { expect placed.add(each) }
   Chart.new(survey, placed)
 }

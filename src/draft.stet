@@ -5,7 +5,7 @@ import ./concerns { Concern, Referral, Spot, flags, misleads }
 import ./labels { Labels, is_nearest, overlap }
 import ./rules { Rules }
 import ./selection { Selection, first_selection }
-import ./sounding { Line, Sounding }
+import ./sounding { Line, Sounding, Unit }
 import ./survey { at_line, has_distinct_lines }
 
 // What it takes to undo a decision.
@@ -139,7 +139,7 @@ pub fn Draft.resume(take soundings: List<Sounding>, choices: Choices) -> Draft? 
     return none
   }
 
-  var placed = Labels.new(rules.scale)
+  var placed = Labels.new(rules.scale, :meters)
   for at, line in printed {
     invariant every label in placed.printed { printed.has(label.line) }
     invariant every done in printed[..at] {
@@ -155,6 +155,8 @@ pub fn Draft.resume(take soundings: List<Sounding>, choices: Choices) -> Draft? 
 fn are_distinct_lines(soundings: [Sounding], lines: [Line]) -> Bool {
   Set.of(lines).size == lines.size and lines.all(line => at_line(soundings, line) is not none)
 }
+
+pub fn Draft.unit(self) -> Unit { @chart.labels.unit }
 
 pub fn Draft.concerns(self) -> List<Concern> {
   claim every point in @chart.survey.value {
@@ -187,7 +189,8 @@ pub fn Draft.is_printed(self, point: Sounding) -> Bool { @chart.labels.nearest(p
 pub fn Draft.swapped_for(self, wanted: Sounding) -> List<Sounding> {
   claim every label in result {
     @chart.labels.printed.has(label)
-      and (overlap(label, wanted, @rules.scale) or is_nearest(wanted, label, @chart.labels.printed))
+      and (overlap(label, wanted, @rules.scale, @unit())
+        or is_nearest(wanted, label, @chart.labels.printed))
   }
 
   in_the_way = @chart.labels.in_the_way(wanted)

@@ -15,7 +15,9 @@ fn slope() -> Draft {
 }
 
 fn figures(current: Draft) -> List<Text> {
-  current.chart.labels.printed.sorted_by(label => label.depth).map(label => figure(label.depth))
+  current.chart.labels.printed
+    .sorted_by(label => label.depth)
+    .map(label => figure(label.depth, current.unit()))
 }
 
 test "adding a hidden shallow keeps its neighbor, and swapping replaces it" {

@@ -1,5 +1,5 @@
 // The labels that are printed on a chart, and the room that each one takes.
-import ./sounding { Sounding, figure_size, squared_distance }
+import ./sounding { Sounding, Unit, figure_size, squared_distance }
 
 // The 10,000 of a chart at 1:10,000.
 pub type Scale = Int where 1 <= it <= 100_000_000
@@ -10,22 +10,22 @@ pub fn character_height(scale: Scale) -> Int { 3 * scale }
 
 // A label is centered on its sounding. It has half a character of margin at each end, so that two
 // figures side by side can't be read as one.
-pub fn overlap(a: Sounding, b: Sounding, scale: Scale) -> Bool {
+pub fn overlap(a: Sounding, b: Sounding, scale: Scale, unit: Unit) -> Bool {
   // Labels that are allowed together don't touch on paper, whatever the rounding above.
-  claim result or are_apart_on_paper(a, b, scale)
+  claim result or are_apart_on_paper(a, b, scale, unit)
 
-  characters = figure_size(a.depth) + figure_size(b.depth) + 2
+  characters = figure_size(a.depth, unit) + figure_size(b.depth, unit) + 2
   2 * (a.x - b.x).abs() < characters * character_width(scale)
     and (a.y - b.y).abs() < character_height(scale)
 }
 
 // Whether one figure is wholly above or beside the other. A figure of n characters reaches
 // 0.75 n mm to each side, and 1.5 mm up and down.
-pub spec fn are_apart_on_paper(a: Sounding, b: Sounding, scale: Scale) -> Bool {
+pub spec fn are_apart_on_paper(a: Sounding, b: Sounding, scale: Scale, unit: Unit) -> Bool {
   a.y - b.y >= 3 * scale
     or b.y - a.y >= 3 * scale
-    or 4 * (a.x - b.x) > 3 * scale * (figure_size(a.depth) + figure_size(b.depth))
-    or 4 * (b.x - a.x) > 3 * scale * (figure_size(a.depth) + figure_size(b.depth))
+    or 4 * (a.x - b.x) > 3 * scale * (figure_size(a.depth, unit) + figure_size(b.depth, unit))
+    or 4 * (b.x - a.x) > 3 * scale * (figure_size(a.depth, unit) + figure_size(b.depth, unit))
 }
 
 // The most characters that a label takes, with its margins.
@@ -35,36 +35,40 @@ const widest_label = 8
 pub fn reach(scale: Scale) -> Int { widest_label * character_width(scale) }
 
 // `printed` runs from west to east, so a search only has to look at a narrow strip of the chart.
-pub type Labels { pub readonly scale: Scale, pub readonly printed: List<Sounding> = [] }
+pub type Labels {
+  pub readonly scale: Scale,
+  pub readonly unit: Unit,
+  pub readonly printed: List<Sounding> = [],
+}
   // **Selected labels never overlap.**
   claim every j in 0..@printed.size {
-    every i in 0..j { are_apart_on_paper(@printed[i], @printed[j], @scale) }
+    every i in 0..j { are_apart_on_paper(@printed[i], @printed[j], @scale, @unit) }
   }
 
   claim every j in 0..@printed.size {
     every i in 0..j { @printed[i].x <= @printed[j].x }
   }
 
-pub fn Labels.new(scale: Scale) -> Labels { Labels { scale } }
+pub fn Labels.new(scale: Scale, unit: Unit) -> Labels { Labels { scale, unit } }
 
 // Returns the printed soundings whose labels are in the way of this one's.
 pub fn Labels.in_the_way(self, wanted: Sounding) -> List<Sounding> {
-  claim every label in @printed { result.has(label) == overlap(label, wanted, @scale) }
+  claim every label in @printed { result.has(label) == overlap(label, wanted, @scale, @unit) }
   claim every label in result { @printed.has(label) }
 
   first = @printed.partition_point(label => label.x < wanted.x - reach(@scale))
   end = @printed.partition_point(label => label.x <= wanted.x + reach(@scale))
-  @printed[first..end].filter(label => overlap(label, wanted, @scale))
+  @printed[first..end].filter(label => overlap(label, wanted, @scale, @unit))
 }
 
 // Returns false, and changes nothing, if the label has no room.
 pub fn Labels.add(edit self, wanted: Sounding) -> Bool {
-  claim result == every label in old @printed { not overlap(label, wanted, @scale) }
+  claim result == every label in old @printed { not overlap(label, wanted, @scale, @unit) }
   claim every each: Sounding {
     @printed.has(each) == ((old @printed).has(each) or (result and each == wanted))
   }
 
-  claim @scale == old @scale
+  claim @scale == old @scale and @unit == old @unit
 
   if not @in_the_way(wanted).is_empty() { return false }
 
@@ -79,7 +83,7 @@ pub fn Labels.remove(edit self, dropped: [Sounding]) {
     @printed.has(each) == ((old @printed).has(each) and not dropped.has(each))
   }
 
-  claim @scale == old @scale
+  claim @scale == old @scale and @unit == old @unit
 
   @printed.retain(label => not dropped.has(label))
 }

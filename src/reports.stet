@@ -4,7 +4,7 @@ import ./changes { Change }
 import ./concerns { Concern }
 import ./draft { Draft }
 import ./meters
-import ./sounding { Sounding, figure }
+import ./sounding { Sounding, Unit, figure }
 
 const sounding_columns: List<Text> = ["line", "x", "y", "depth"]
 
@@ -12,12 +12,17 @@ fn sounding_cells(point: Sounding) -> List<Text> {
   ["{point.line}", meters.text(point.x), meters.text(point.y), meters.text(point.depth)]
 }
 
+table label_column(unit: Unit) -> Str {
+  :meters => "label"
+  :feet   => "label_ft"
+}
+
 // Has a row for each printed sounding, in the survey's order.
 pub fn selection_table(current: Draft) -> Text {
   var out = csv.Writer.for_programs(',', line_ending: :lf)
-  out.write_row(sounding_columns + ["label"])
+  out.write_row(sounding_columns + [label_column(current.unit())])
   for label in current.chart.labels.printed.sorted_by(label => label.line) {
-    out.write_row(sounding_cells(label) + [figure(label.depth)])
+    out.write_row(sounding_cells(label) + [figure(label.depth, current.unit())])
   }
 
   out.take_text()

@@ -2,7 +2,7 @@
 // when two want the same room the shallower one gets it.
 import ./labels { Labels, Scale, character_width, overlap, reach }
 import ./rules { Rules }
-import ./sounding { Depth, Line, Sounding, squared_distance }
+import ./sounding { Depth, Line, Sounding, Unit, squared_distance }
 
 // `crowded` has the soundings that were proposed, but whose labels collided with shallower ones.
 pub data Selection { labels: Labels, crowded: List<Line> }
@@ -10,30 +10,32 @@ pub data Selection { labels: Labels, crowded: List<Line> }
 pub fn first_selection(survey: [Sounding], rules: Rules) -> Selection {
   require survey.size > 0
   claim every label in result.labels.printed { survey.has(label) }
-  claim result.labels.scale == rules.scale
+  claim result.labels.scale == rules.scale and result.labels.unit is :meters
 
   // **The shallowest point is printed.**
   claim any label in result.labels.printed {
     every each in survey { label.depth <= each.depth }
   }
 
-  place(proposals(survey, rules), rules.scale)
+  place(proposals(survey, rules), rules.scale, :meters)
 }
 
 // Prints each proposal in its turn, if its label has room.
-pub fn place(proposed: [Sounding], scale: Scale) -> Selection {
+pub fn place(proposed: [Sounding], scale: Scale, unit: Unit) -> Selection {
   require proposed.size > 0
-  claim result.labels.scale == scale and result.labels.printed.has(proposed[0])
+  claim result.labels.scale == scale and result.labels.unit == unit
+  claim result.labels.printed.has(proposed[0])
   claim every label in result.labels.printed { proposed.has(label) }
 
-  (chosen, crowded) = settle_collisions(proposed, scale)
+  (chosen, crowded) = settle_collisions(proposed, scale, unit)
 
   // In the order that Labels keeps them, so that none has to be moved to make way for another.
-  var placed = Labels.new(scale)
+  var placed = Labels.new(scale, unit)
   in_order = chosen.sorted_by(label => (label.x, label.y))
   for at, label in in_order {
     invariant every done in in_order[..at] { placed.printed.has(done) }
-    invariant placed.scale == scale and every each in placed.printed { in_order.has(each) }
+    invariant placed.scale == scale and placed.unit == unit
+    invariant every each in placed.printed { in_order.has(each) }
 
     // It's proved to be printed, since the chosen labels leave each other room.
     _ = placed.add(label)
@@ -42,29 +44,33 @@ pub fn place(proposed: [Sounding], scale: Scale) -> Selection {
   Selection { labels: placed, crowded }
 }
 
-spec fn leave_room(chosen: [Sounding], scale: Scale) -> Bool {
+spec fn leave_room(chosen: [Sounding], scale: Scale, unit: Unit) -> Bool {
   every a in chosen {
-    every b in chosen { a == b or not overlap(a, b, scale) }
+    every b in chosen { a == b or not overlap(a, b, scale, unit) }
   }
 }
 
 // Gives each proposal room in its turn. Returns those that got it, and the lines of the others.
-fn settle_collisions(proposed: [Sounding], scale: Scale) -> (List<Sounding>, List<Line>) {
+fn settle_collisions(
+  proposed: [Sounding],
+  scale: Scale,
+  unit: Unit,
+) -> (List<Sounding>, List<Line>) {
   require proposed.size > 0
   claim result.0.has(proposed[0]) and every label in result.0 { proposed.has(label) }
-  claim leave_room(result.0, scale)
+  claim leave_room(result.0, scale, unit)
 
   var chosen: List<Sounding> = [proposed[0]], crowded = List<Line>()
   var nearby = Nearby { radius: reach(scale) }
   nearby.add(proposed[0])
   for each in proposed[1..] {
     invariant nearby.radius == reach(scale) and every label in chosen { nearby.holds(label) }
-    invariant leave_room(chosen, scale)
+    invariant leave_room(chosen, scale, unit)
 
-    if nearby.any_around(each, label => overlap(label, each, scale)) {
+    if nearby.any_around(each, label => overlap(label, each, scale, unit)) {
       crowded.push(each.line)
     } else {
-      prove every label in chosen { not overlap(label, each, scale) } by {
+      prove every label in chosen { not overlap(label, each, scale, unit) } by {
         is_in_block(label, each, reach(scale))
       }
 

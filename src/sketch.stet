@@ -2,8 +2,8 @@
 import extra/tui { Color, Frame, Style }
 import ./chart { Chart }
 import ./concerns { Concern, Spot, Topic }
-import ./labels { character_height, character_width }
-import ./sounding { Depth, Sounding, figure }
+import ./labels { Labels, character_height, character_width }
+import ./sounding { Depth, Sounding, Unit, figure }
 
 // At 1, a cell of the terminal is a character on the paper chart.
 pub type Zoom = Int where 1 <= it <= 16
@@ -60,7 +60,7 @@ pub fn draw(edit frame: Frame, chart: Chart, spots: [Spot], choice: Choice, zoom
 
   draw_seabed(edit frame, window, chart.survey.value)
   draw_marks(edit frame, window, spots, choice.topic)
-  draw_labels(edit frame, window, chart.labels.printed, choice)
+  draw_labels(edit frame, window, chart.labels, choice)
 }
 
 // From the shallowest water in sight to the deepest.
@@ -114,11 +114,11 @@ fn Placed.covers(self, other: Placed) -> Bool {
     and other.column < @column + @text.size
 }
 
-fn draw_labels(edit frame: Frame, window: Window, printed: [Sounding], choice: Choice) {
+fn draw_labels(edit frame: Frame, window: Window, labels: Labels, choice: Choice) {
   var others = List<Placed>()
-  for label in printed {
+  for label in labels.printed {
     if window.cell(label) is none or label == choice.sounding { continue }
-    placed = window.place(label, figure(label.depth))
+    placed = window.place(label, figure(label.depth, labels.unit))
 
     // A figure that the edge cut short would read as another depth.
     if placed.column < 0 or placed.column + placed.text.size > window.columns { continue }
@@ -129,14 +129,14 @@ fn draw_labels(edit frame: Frame, window: Window, printed: [Sounding], choice: C
     others.push(placed)
   }
 
-  chosen = chosen_marker(window, choice.sounding, others)
+  chosen = chosen_marker(window, choice.sounding, labels.unit, others)
   frame.put(chosen.column, chosen.row, chosen.text, chosen_style)
 }
 
 // Returns the most that can be shown of the chosen sounding without spoiling another's figure: its
 // own, or an @, or else the character that's already there.
-fn chosen_marker(window: Window, chosen: Sounding, others: [Placed]) -> Placed {
-  whole = window.place(chosen, "[{figure(chosen.depth)}]")
+fn chosen_marker(window: Window, chosen: Sounding, unit: Unit, others: [Placed]) -> Placed {
+  whole = window.place(chosen, "[{figure(chosen.depth, unit)}]")
   if not others.any(other => other.covers(whole)) { return whole }
   point = window.place(chosen, "@")
   under = others.first_where(other => other.covers(point)) else return point

@@ -55,6 +55,6 @@ test "every figure on a map is a whole printed one" (points: List<Point>, column
   printed = current.chart.labels.printed
   text = sketched(current, printed[0], (Int(columns) + 9, 15), zoom).text().replace("·", " ")
   for word in text.split_in(ascii_set(" \n!*@[]")) {
-    expect word.is_empty() or printed.any(label => figure(label.depth) == word)
+    expect word.is_empty() or printed.any(label => figure(label.depth, current.unit()) == word)
   }
 }

@@ -13,18 +13,21 @@ pub type Line = Size
 // x runs east, and y north.
 pub data Sounding { line: Line, x: Coordinate, y: Coordinate, depth: Depth }
 
+// What a chart's labels are in. Everything else is in meters.
+pub type Unit = meters | feet
+
 // Charts give tenths of a meter down to 21 m, halves down to 31 m, and whole meters below that.
 const tenths_end = 21_000
 const halves_end = 31_000
 
-// Returns the depth that the chart shows for a measured one.
+// Returns the depth that a chart in meters shows for a measured one.
 pub fn charted(depth: Depth) -> Depth {
   // Nobody is told of more water than there is, and little of it is given away.
   claim depth - 1000 < result <= depth
   claim if depth < 31_000 { depth - result < 500 }
   claim if depth < 21_000 { depth - result < 100 }
 
-  // Nothing is left for `figure` to round.
+  // Nothing is left for `figure_in_meters` to round.
   claim result % 100 == 0 and (result < 31_000 or result % 1000 == 0)
 
   if depth < tenths_end {
@@ -36,8 +39,23 @@ pub fn charted(depth: Depth) -> Depth {
   }
 }
 
+// Returns the whole feet that a chart in feet shows for a measured depth. A foot is 304.8 mm.
+pub fn charted_feet(depth: Depth) -> Int {
+  // **It's never deeper than was measured, and is less than a foot shallower.**
+  claim 0 <= 10 * depth - 3048 * result < 3048
+
+  (10 * depth).floor_div(3048)
+}
+
 // Returns the text of a sounding's label.
-pub fn figure(depth: Depth) -> Text {
+pub fn figure(depth: Depth, unit: Unit) -> Text {
+  match unit {
+    :meters => figure_in_meters(depth)
+    :feet => "{charted_feet(depth)}"
+  }
+}
+
+fn figure_in_meters(depth: Depth) -> Text {
   shown = charted(depth)
   if shown >= halves_end { return "{shown / 1000}" }
   tenths = shown.abs() / 100
@@ -46,7 +64,14 @@ pub fn figure(depth: Depth) -> Text {
 }
 
 // Returns how many characters `figure` has, without building it.
-pub table figure_size(depth: Depth) -> Int {
+pub fn figure_size(depth: Depth, unit: Unit) -> Int {
+  match unit {
+    :meters => size_in_meters(depth)
+    :feet => size_in_feet(depth)
+  }
+}
+
+table size_in_meters(depth: Depth) -> Int {
   -9_000_000..=-999_901 => 7
   -999_900..=-99_901    => 6
   -99_900..=-9901       => 5
@@ -57,6 +82,19 @@ pub table figure_size(depth: Depth) -> Int {
   100_000..=999_999     => 3
   1_000_000..=9_999_999 => 4
   else                  => 5
+}
+
+table size_in_feet(depth: Depth) -> Int {
+  -9_000_000..=-3_047_696 => 6
+  -3_047_695..=-304_496   => 5
+  -304_495..=-30_176      => 4
+  -30_175..=-2744         => 3
+  -2743..=-1              => 2
+  0..=3047                => 1
+  3048..=30_479           => 2
+  30_480..=304_799        => 3
+  304_800..=3_047_999     => 4
+  else                    => 5
 }
 
 // Returns the square of the distance between two soundings, exactly.

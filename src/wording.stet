@@ -3,10 +3,10 @@ import ./carrying { Carried }
 import ./concerns { Concern, Spot }
 import ./draft { Draft }
 import ./meters
-import ./sounding { Sounding, figure, squared_distance }
+import ./sounding { Sounding, Unit, figure, squared_distance }
 
-pub fn figures(printed: [Sounding]) -> Text {
-  printed.map(label => figure(label.depth)).join(" and ")
+pub fn figures(printed: [Sounding], unit: Unit) -> Text {
+  printed.map(label => figure(label.depth, unit)).join(" and ")
 }
 
 pub fn title(spot: Spot) -> Str {
@@ -42,12 +42,13 @@ pub fn explanation(current: Draft, concern: Concern) -> Text {
   depth = "{meters.text(point.depth)} m"
   if point == neighbor { return "{depth} is now printed." }
 
-  place = "{depth} lies {way_from(neighbor, point)} the printed {figure(neighbor.depth)}"
+  unit = current.unit()
+  place = "{depth} lies {way_from(neighbor, point)} the printed {figure(neighbor.depth, unit)}"
   in_the_way = current.chart.labels.in_the_way(point)
   match concern.kind {
     :hidden_shallow => "{place}, and is {meters.text(concern.shallower_by())} m shallower."
     :crowded if in_the_way.is_empty() => "{place}. Its label now has room."
-    :crowded => "{place}. Its label collides with {figures(in_the_way)}."
+    :crowded => "{place}. Its label collides with {figures(in_the_way, unit)}."
     :cleared => "{place}, and is no longer flagged."
   }
 }
@@ -63,12 +64,18 @@ pub fn source(current: Draft, concern: Concern) -> Text {
 // Says what adding or swapping in a sounding would do.
 pub fn offer(current: Draft, wanted: Sounding) -> Text {
   if current.is_printed(wanted) { return "" }
+  unit = current.unit()
   dropped = current.swapped_for(wanted)
   has_room = current.chart.labels.in_the_way(wanted).is_empty()
-  adding = if has_room { "Add prints {figure(wanted.depth)} too." } else { "No room to add it." }
+  adding = if has_room {
+    "Add prints {figure(wanted.depth, unit)} too."
+  } else {
+    "No room to add it."
+  }
+
   loses_shoal = dropped.any(label => label.depth < wanted.depth)
   warning = if loses_shoal { ", and loses a shallower depth" } else { "" }
-  "{adding} Swap drops {figures(dropped)}{warning}."
+  "{adding} Swap drops {figures(dropped, unit)}{warning}."
 }
 
 pub fn carried_over(earlier: Draft, carried: Carried) -> Text {
