@@ -52,7 +52,9 @@ spec fn may_be_referred(earlier: Draft, soundings: [Sounding], line: Line, toler
 pub fn carry_over(earlier: Draft, take soundings: List<Sounding>, rules: Rules) -> Carried? {
   require soundings.size > 0
   claim if result is some(Carried { draft, .. }) {
-    draft.rules == rules and draft.chart.survey.value == soundings
+    draft.rules == rules
+      and draft.chart.survey.value == soundings
+      and draft.unit() == earlier.unit()
   }
 
   // **The least depth is printed.**

@@ -6,6 +6,7 @@ import ./meters { Meters }
 import ./model { Model }
 import ./reports { changes_table }
 import ./samples { Point, Setup, seabed_with, sounding_at, survey_of }
+import ./sounding { Unit }
 
 // What a surveyor may do to a survey. Depths change in steps of 25 mm, as tolerances do.
 type Steps = Int where -60 <= it <= 60
@@ -192,4 +193,15 @@ test "an old note can't run as a formula" {
   earlier.refer(earlier.spots()[0], "=wreck")
   carried = carry_over(earlier, soundings[..2], Rules {}) else panic("two have successors")
   expect changes_table(carried.draft) is some(text) and text.contains("'=wreck")
+}
+
+test "a draft keeps its unit, and its labels need room in that" {
+  soundings = [sounding_at(2, 0, 0, 40), sounding_at(3, 100, 0, 41)]
+  unit = each(Unit.all)
+  choices = Choices { rules: Rules {}, printed: [2, 3], crowded: [], referrals: [], unit }
+  earlier = Draft.resume(soundings, choices) else panic("both have room")
+  carried = carry_over(earlier, soundings, Rules { scale: 20_000 }) else panic("both are there")
+  expect carried.draft.unit() == unit
+  expect listed_changes(carried.draft).map(row => row.join(","))
+    == if unit is :feet { ["3,100,0,41,3,41,displaced,"] } else { [] }
 }

@@ -53,6 +53,7 @@ pub table Refusal  | message: Str {
 pub fn Draft.new(take soundings: List<Sounding>, rules: Rules) -> Draft {
   require soundings.size > 0
   claim result.rules == rules and result.chart.survey.value == soundings
+  claim result.unit() is :meters
   claim any label in result.chart.labels.printed {
     every each in soundings { label.depth <= each.depth }
   }
@@ -84,12 +85,15 @@ pub data Choices {
   crowded: List<Line>,
   referrals: List<Referral>,
   changes: Frozen<List<Change>>? = none,
+  // Meters are saved as none, which is what drafts from before there were feet have.
+  unit: Unit? = none,
 }
 
 pub spec fn describes(choices: Choices, current: Draft) -> Bool {
   choices.rules == current.rules
     and choices.referrals == current.referrals
     and choices.changes == current.changes
+    and (choices.unit else :meters) == current.unit()
     and (every line: Line { choices.crowded.has(line) == current.crowded.has(line) })
     and (every label in current.chart.labels.printed { choices.printed.has(label.line) })
     and every line in choices.printed {
@@ -103,6 +107,7 @@ pub spec fn are_alike(a: Draft, b: Draft) -> Bool {
     and a.chart.survey.value == b.chart.survey.value
     and a.referrals == b.referrals
     and a.changes == b.changes
+    and a.unit() == b.unit()
     and (every line: Line { a.crowded.has(line) == b.crowded.has(line) })
     and every each: Sounding {
       a.chart.labels.printed.has(each) == b.chart.labels.printed.has(each)
@@ -121,7 +126,8 @@ pub fn Draft.choices(self) -> Choices {
 
   printed = @chart.labels.printed.map(label => label.line)
   crowded = @crowded.keys().sorted()
-  Choices { rules: @rules, printed, crowded, referrals: @referrals, changes: @changes }
+  unit = if @unit() is :meters { none } else { some(@unit()) }
+  Choices { rules: @rules, printed, crowded, referrals: @referrals, changes: @changes, unit }
 }
 
 // Returns none if the choices couldn't have been made about these soundings.
@@ -130,7 +136,7 @@ pub fn Draft.resume(take soundings: List<Sounding>, choices: Choices) -> Draft? 
     resumed.chart.survey.value == soundings and describes(choices, resumed)
   }
 
-  Choices { rules, printed, crowded, referrals, changes } = choices
+  Choices { rules, printed, crowded, referrals, changes, unit } = choices
   referred = referrals.flat_map(referral => referral.lines)
   if printed.is_empty() or referrals.any(referral => referral.lines.is_empty()) { return none }
   if not are_distinct_lines(soundings, printed + crowded) { return none }
@@ -139,7 +145,7 @@ pub fn Draft.resume(take soundings: List<Sounding>, choices: Choices) -> Draft? 
     return none
   }
 
-  var placed = Labels.new(rules.scale, :meters)
+  var placed = Labels.new(rules.scale, unit else :meters)
   for at, line in printed {
     invariant every label in placed.printed { printed.has(label.line) }
     invariant every done in printed[..at] {

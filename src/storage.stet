@@ -72,7 +72,7 @@ fn Storage.decode(self, contents: [u8], soundings: [Sounding]) -> Draft {
   Draft.resume(soundings, saved.choices) else fail Problem.damaged
 }
 
-// **A resumed draft has the tolerance, the labels, the referrals and the changes that were saved.**
+// **A resumed draft has the tolerance, unit, labels, referrals and changes that were saved.**
 pub proof fn resumes_as_saved(folder: Storage, current: Draft) {
   require has_distinct_lines(current.chart.survey.value)
   claim if folder.decode(folder.encode(current), current.chart.survey.value) returns resumed {

@@ -72,6 +72,16 @@ test "a draft that wasn't carried over is saved just as it was before any could 
   expect loaded() == first_draft().choices() and storage().encode(first_draft()) == text
 }
 
+test "a draft in feet is saved and loaded in feet, and no other unit is taken" {
+  choices = Choices { ..first_draft().choices(), unit: :feet }
+  _ = after_saving(Draft.resume(survey.parse(survey_text), choices) else panic("there's room"))
+  expect loaded() == choices
+  expect io.read_text("out/selection.csv") == "line,x,y,depth,label_ft\n2,0,0,2,6\n4,0,130,9,29\n"
+
+  io.save("out/draft.json", io.read_text("out/draft.json").replace("feet", "fathoms"))
+  expect loaded() fails Problem.damaged
+}
+
 test "changes that couldn't have come from carrying are refused as damaged" {
   _ = after_saving(carried_draft())
   (good, bad) = each((`"changed","line":4`, `"changed","line":7`), ("changed", "gone"))
