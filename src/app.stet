@@ -147,12 +147,27 @@ pub fn App.finish_referral(edit self) {
 // Takes back the latest decision, and goes back to where it was made.
 pub fn App.undo(edit self) {
   var next = @draft.value
-  subject = next.undo() catch refusal {
+  undone = next.undo() catch refusal {
     @notice = :refused(refusal.message)
     return
   }
 
+  subject = undone else return @show_switched(next)
   @replace_draft(next, "Undid the decision about {figure(subject.depth, next.unit())}.")
+  @go_to(subject)
+}
+
+// A switch is about no one place, so the chosen sounding stays chosen.
+fn App.show_switched(edit self, take next: Draft) {
+  proved require next.chart.survey.value == @draft.chart.survey.value and next.rules == @draft.rules
+
+  chosen = @chosen()
+  @replace_draft(next, wording.switched(@draft.value, next))
+  if chosen is some(concern) { @go_to(concern.sounding) }
+}
+
+// Does nothing if the sounding isn't in the queue.
+fn App.go_to(edit self, subject: Sounding) {
   for position, spot in @spots.value {
     if spot.concerns.find_where(concern => concern.sounding == subject) is some(row) {
       (@position, @row) = (position, row)

@@ -50,6 +50,7 @@ fn model_of(current: Draft) -> Model {
     printed: survey.filter(each => printed.has(each.line)),
     crowded,
     referrals,
+    is_in_feet: current.unit() is :feet,
   }
 }
 
@@ -84,6 +85,7 @@ fn listed_changes(current: Draft) -> List<List<Text>> {
 fn check_against_model(earlier: Draft, carried: Carried) {
   (before, now) = (model_of(earlier), model_of(carried.draft))
   expected = carried_model(before, now.survey, now.rules)
+  expect now.is_in_feet == expected.is_in_feet
   expect now.printed == expected.printed.sorted_by(label => label.line)
   expect now.crowded == expected.crowded.sorted() and now.referrals == expected.referrals
   expect listed_changes(carried.draft) == change_rows(before, expected)

@@ -49,7 +49,7 @@ fn Model.propose(edit self, point: Sounding) {
 pub fn carried_model(earlier: Model, survey: [Sounding], rules: Rules) -> Model {
   pairs = pairs_of(earlier.survey, survey)
   crowded = pairs.filter(pair => earlier.crowded.has(pair.before.line)).map(pair => pair.now.line)
-  var next = Model { survey, rules, printed: [], crowded }
+  var next = Model { survey, rules, printed: [], crowded, is_in_feet: earlier.is_in_feet }
 
   labels = pairs.filter(pair => earlier.printed.has(pair.before)).map(pair => pair.now)
   shallowest = shallowest_first(survey)[0]

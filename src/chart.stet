@@ -69,3 +69,17 @@ pub fn Chart.exchange(edit self, dropped: [Sounding], added: [Sounding]) -> Bool
   @labels = next
   true
 }
+
+// Puts these labels in place of all the present ones.
+pub fn Chart.relabel(edit self, take placed: Labels) {
+  require placed.printed.size > 0
+  proved require every label in placed.printed { @survey.has(label) }
+  claim @survey == old @survey and @labels == placed
+
+  if placed.printed != @labels.printed {
+    finder = Finder.new(placed.printed)
+    @neighbors = @survey.map(each => finder.nearest(each))
+  }
+
+  @labels = placed
+}

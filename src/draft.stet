@@ -4,16 +4,17 @@ import ./chart { Chart }
 import ./concerns { Concern, Referral, Spot, flags, misleads }
 import ./labels { Labels, is_nearest, overlap }
 import ./rules { Rules }
-import ./selection { Selection, first_selection }
+import ./selection { Selection, first_selection, place }
 import ./sounding { Line, Sounding, Unit }
 import ./survey { at_line, has_distinct_lines }
 
 // What it takes to undo a decision.
 type Step =
-  | printed(dropped: List<Sounding>, was_crowded: Bool)
+  | printed(added: Sounding, dropped: List<Sounding>, was_crowded: Bool)
   | kept(List<Line>)
   | referred
   | withdrew(position: Size, Referral)
+  | switched(displaced: List<Line>)
 
 pub type Draft {
   pub readonly rules: Rules,
@@ -23,8 +24,8 @@ pub type Draft {
   pub readonly referrals: List<Referral> = [],
   // What carrying it over changed, or none if it began as a first selection.
   pub readonly changes: Frozen<List<Change>>? = none,
-  // Each step comes with the sounding that it was about.
-  history: List<(Sounding, Step)> = [],
+  // Each step comes with the sounding that it was about, if any.
+  history: List<(Sounding?, Step)> = [],
 }
   claim @chart.labels.scale == @rules.scale
 
@@ -240,7 +241,7 @@ fn Draft.print(edit self, wanted: Sounding, take dropped: List<Sounding>) {
   if @chart.labels.in_the_way(wanted).any(label => not dropped.has(label)) { fail Refusal.no_room }
   if not @chart.exchange(dropped, [wanted]) { panic("the sounding comes from this survey") }
   was_crowded = @crowded.swap_remove(wanted.line)
-  @history.push((wanted, :printed(dropped, was_crowded)))
+  @history.push((wanted, :printed(wanted, dropped, was_crowded)))
 }
 
 // Leaves a crowded spot's labels as they are, and stops asking about it.
@@ -278,17 +279,36 @@ pub fn Draft.withdraw(edit self, spot: Spot) {
   @history.push((spot.shallowest(), :withdrew(position, @referrals.remove(position))))
 }
 
-// Takes back the latest decision, and returns the sounding that it was about.
-pub fn Draft.undo(edit self) -> Sounding {
+// Switching straight back prints the labels that were displaced again.
+pub fn Draft.switch_unit(edit self) {
+  restored: List<Line> = if @history.last() is some((_, :switched(lines))) { lines } else { [] }
+  displaced = @print_in_other_unit(restored)
+  @history.push((none, :switched(displaced)))
+}
+
+// Gives the labels room afresh, along with these crowded soundings, since a figure may be wider in
+// the other unit. Returns the lines of those that got none, which are now crowded.
+fn Draft.print_in_other_unit(edit self, restored: [Line]) -> List<Line> {
+  wanted = @chart.labels.printed + restored.map(line => @sounding_at(line))
+  placed = place(wanted.sorted_by(each => (each.depth, each.line)), @rules.scale, @unit().other())
+  @chart.relabel(placed.labels)
+  for line in restored { _ = @crowded.swap_remove(line) }
+  @crowded.extend(placed.crowded)
+  placed.crowded
+}
+
+// Takes back the latest decision, and returns the sounding that it was about. A switch has none.
+pub fn Draft.undo(edit self) -> Sounding? {
   (subject, step) = @history.pop() else fail Refusal.nothing_to_undo
   match step {
-    :printed(dropped, was_crowded) => {
-      if not @chart.exchange([subject], dropped) { panic("these labels were printed before") }
-      if was_crowded { @crowded.add(subject.line) }
+    :printed(added, dropped, was_crowded) => {
+      if not @chart.exchange([added], dropped) { panic("these labels were printed before") }
+      if was_crowded { @crowded.add(added.line) }
     }
     :kept(lines) => @crowded.extend(lines)
     :referred => _ = @referrals.pop()
     :withdrew(position, referral) => @referrals.insert(position, referral)
+    :switched(displaced) => _ = @print_in_other_unit(displaced)
   }
 
   subject

@@ -57,6 +57,33 @@ test "a referral stays listed until it's withdrawn, even once its sounding is pr
   expect current.concerns().is_empty()
 }
 
+test "a switch displaces the deeper of two labels, and only going straight back prints it again" {
+  soundings = [sounding_at(2, 0, 0, 41), sounding_at(3, 45, 0, 40)]
+  var current = Draft.new(soundings, Rules { spacing: 1 })
+  current.switch_unit()
+  expect figures(current) == ["131"]
+  expect current.concerns().map(each => (each.sounding.line, each.kind)) == [(2, :crowded)]
+
+  if each(true, false) {
+    if each(true, false) { current.switch_unit() } else { _ = current.undo() }
+    expect figures(current) == ["40", "41"] and current.concerns().is_empty()
+  } else {
+    current.refer(current.spots()[0], "")
+    current.switch_unit()
+    expect figures(current) == ["40"] and current.crowded.keys() == [2]
+  }
+}
+
+test "a label that was added in feet is displaced if it has no room in meters" {
+  var current = Draft.new(seabed_with([(100, 100, 3.5), (150, 100, 3.1)]), Rules {})
+  rock = current.spots()[0].shallowest()
+  expect current.add(rock) fails :no_room
+  current.switch_unit()
+  current.add(rock)
+  current.switch_unit()
+  expect not current.is_printed(rock) and current.crowded.has(rock.line)
+}
+
 test "undo goes back through every state" (points: List<Point>, decisions: List<Decision>) {
   var current = Draft.new(survey_of(points), Rules {}), earlier = List<Draft>()
   for decision in decisions {

@@ -12,9 +12,11 @@ pub data Model {
   printed: List<Sounding>,
   crowded: List<Line>,
   referrals: List<Referral> = [],
+  is_in_feet: Bool = false,
 }
 
-pub fn label_text(point: Sounding) -> Text {
+pub fn Model.label_text(self, point: Sounding) -> Text {
+  if @is_in_feet { return "{(point.depth * 1000).floor_div(304_800)}" }
   if point.depth >= 31_000 { return "{point.depth / 1000}" }
   tenths = if point.depth >= 21_000 { point.depth / 500 * 5 } else { point.depth.floor_div(100) }
   (F64(tenths) / 10.0).to_fixed(1)
@@ -54,7 +56,7 @@ pub fn Model.spot_of(self, point: Sounding) -> List<Sounding> {
 pub fn Model.in_the_way(self, wanted: Sounding) -> List<Sounding> {
   width = (3 * @rules.scale).ceil_div(2)
   @printed.filter(label => {
-    characters = label_text(label).size + label_text(wanted).size
+    characters = @label_text(label).size + @label_text(wanted).size
     (label.y - wanted.y).abs() < 3 * @rules.scale
       and 2 * (label.x - wanted.x).abs() < characters * width + 2 * width
   })
@@ -85,7 +87,22 @@ fn Model.following(self, action: Action, wanted: Sounding) -> Model? {
       next.referrals.push(Referral { note, lines })
     }
     :withdraw => _ = next.referrals.remove(try @referral(wanted))
-    :undo => panic("the caller keeps the earlier models")
+    :switch_unit | :undo => panic("these are about no sounding")
+  }
+
+  next
+}
+
+// `before` is the model before the latest decision.
+fn Model.switched(self, before: Model?) -> Model {
+  if before is some(unswitched) and unswitched.is_in_feet != @is_in_feet { return unswitched }
+  var next = Model { ..self, printed: [], is_in_feet: not @is_in_feet }
+  for label in @printed.sorted_by(each => (each.depth, each.line)) {
+    if next.in_the_way(label).is_empty() {
+      next.printed.push(label)
+    } else {
+      next.crowded.push(label.line)
+    }
   }
 
   next
@@ -99,11 +116,11 @@ pub fn compare(survey: [Sounding], rules: Rules, decisions: [Decision], check: f
   check(current, model)
 
   for decision in decisions {
-    (_, wanted) = decision.subject(current) else return
-    next = if decision.action is :undo {
-      earlier.pop()
-    } else {
-      model.following(decision.action, wanted)
+    next: Model? = match (decision.action, decision.subject(current)) {
+      (:switch_unit, _) => model.switched(earlier.last())
+      (:undo, _) => earlier.pop()
+      (_, none) => none
+      (action, some((_, wanted))) => model.following(action, wanted)
     }
 
     expect decide(edit current, decision) == (next is not none)

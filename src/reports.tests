@@ -1,7 +1,7 @@
 import ./decisions { Action, Decision, decide }
-import ./model { Model, compare, label_text }
+import ./model { Model, compare }
 import ./rules { Rules }
-import ./samples { Point, Setup, sounding_at, survey_of }
+import ./samples { Point, Setup, deep_survey_of, sounding_at, survey_of }
 import ./survey
 
 fn slope() -> Draft {
@@ -61,8 +61,10 @@ fn measured(point: Sounding) -> List<Text> {
 
 fn check_selection(current: Draft, expected: Model) {
   printed = expected.survey.filter(point => expected.printed.has(point))
+  column = if expected.is_in_feet { "label_ft" } else { "label" }
+  expect selection_table(current).starts_with("line,x,y,depth,{column}\n")
   expect rows_of(selection_table(current))
-    == printed.map(point => measured(point) + [label_text(point)])
+    == printed.map(point => measured(point) + [expected.label_text(point)])
 }
 
 // A spot that ranks lower comes first.
@@ -135,6 +137,64 @@ test "every cell is the model's after any three decisions" {
   for second in choices {
     for third in choices {
       compare(soundings, Rules {}, [choices[first], second, third], check_tables)
+    }
+  }
+}
+
+// Goes by the table alone, so that it shares no mistake about a figure's size.
+fn check_labels_are_apart(current: Draft) {
+  text = selection_table(current)
+  points = survey.parse(text) catch e { panic("the table isn't a survey: {e}") }
+  sizes = rows_of(text).map(row => row[4].size)
+  scale = current.rules.scale
+  for j, b in points {
+    for i, a in points[..j] {
+      expect (a.y - b.y).abs() >= 3 * scale
+        or 4 * (a.x - b.x).abs() >= 3 * scale * (sizes[i] + sizes[j] + 2)
+    }
+  }
+}
+
+fn check_switching(current: Draft, expected: Model) {
+  check_tables(current, expected)
+  check_labels_are_apart(current)
+}
+
+test "in deep water too, the tables are the model's and the labels stay a character apart" (
+  points: List<Point>,
+  setup: Setup,
+  decisions: List<Decision>,
+) {
+  to_feet = Decision { action: :switch_unit, spot: 0, sounding: 0 }
+  compare(deep_survey_of(points), setup.rules, [to_feet] + decisions, check_switching)
+}
+
+// The 40 and the 41 have room together only in meters, and the 4 and the 5 only in feet. Without
+// the 41, the 45 hides the 42.
+test "so they are after any four decisions about labels that have room in just one unit" {
+  soundings = [
+    sounding_at(2, 0, 0, 40),
+    sounding_at(3, 50, 0, 41),
+    sounding_at(4, 70, 0, 42),
+    sounding_at(5, 100, 35, 45),
+    sounding_at(6, 1000, 0, 4),
+    sounding_at(7, 1050, 0, 5),
+  ]
+
+  actions: List<Action> = [:add, :swap, :keep, :refer("")]
+  choices = actions.flat_map(action => [u8(0), 1].map(spot => Decision {
+    action,
+    spot,
+    sounding: 0,
+  })) + [Action.switch_unit, :undo].map(action => Decision { action, spot: 0, sounding: 0 })
+
+  first = each(0..10)
+  for second in choices {
+    for third in choices {
+      for fourth in choices {
+        decisions = [choices[first], second, third, fourth]
+        compare(soundings, Rules { spacing: 1 }, decisions, check_switching)
+      }
     }
   }
 }

@@ -23,6 +23,11 @@ pub fn survey_of(points: [Point]) -> List<Sounding> {
   soundings
 }
 
+// The same, but 29 m deeper, where most figures are wider in feet than in meters.
+pub fn deep_survey_of(points: [Point]) -> List<Sounding> {
+  survey_of(points).map(each => Sounding { ..each, depth: each.depth + 29_000 })
+}
+
 // Rules under which those points are hidden, crowded or neither.
 pub table Setup | rules: Rules {
   usual         | Rules {}

@@ -16,6 +16,10 @@ pub data Sounding { line: Line, x: Coordinate, y: Coordinate, depth: Depth }
 // What a chart's labels are in. Everything else is in meters.
 pub type Unit = meters | feet
 
+pub fn Unit.other(self) -> Unit {
+  if self is :meters { :feet } else { :meters }
+}
+
 // Charts give tenths of a meter down to 21 m, halves down to 31 m, and whole meters below that.
 const tenths_end = 21_000
 const halves_end = 31_000

@@ -3,7 +3,7 @@ import io
 import system { FakeDisk }
 import ./decisions { Decision }
 import ./draft { Draft }
-import ./model { Model, compare, label_text }
+import ./model { Model, compare }
 import ./rules { Rules }
 import ./samples { Point, Setup, sounding_at, survey_of }
 import ./sounding { Sounding }
@@ -163,7 +163,7 @@ fn check_whole_queue(current: Draft, expected: Model) {
       else panic("no concern is shown")
 
     (neighbor, kind) = (expected.neighbor(point), expected.kind(point))
-    expect neighbor == point or explanation.contains("the printed {label_text(neighbor)}")
+    expect neighbor == point or explanation.contains("the printed {expected.label_text(neighbor)}")
     expect explanation.ends_with("m shallower.") == (kind == "hidden shallow")
     expect explanation.ends_with("no longer flagged.") == (kind == "cleared" and neighbor != point)
 

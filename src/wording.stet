@@ -78,6 +78,17 @@ pub fn offer(current: Draft, wanted: Sounding) -> Text {
   "{adding} Swap drops {figures(dropped, unit)}{warning}."
 }
 
+// Says what a switch of unit did. It may displace labels or print them again, but never both.
+pub fn switched(earlier: Draft, now: Draft) -> Text {
+  done = "Switched the labels to {now.unit().name}."
+  lost = earlier.chart.labels.printed.size - now.chart.labels.printed.size
+  if lost > 0 {
+    return "{done} {lost.with_commas()} had no room, and went to the queue."
+  }
+
+  if lost < 0 { "{done} {(-lost).with_commas()} came back from the queue." } else { done }
+}
+
 pub fn carried_over(earlier: Draft, carried: Carried) -> Text {
   labels = share(carried.labels, earlier.chart.labels.printed.size)
   referrals = share(carried.draft.referrals.size, earlier.referrals.size)
