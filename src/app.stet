@@ -144,7 +144,13 @@ pub fn App.finish_referral(edit self) {
   if @note.take() is some(note) { @decide(:refer(note.trim())) }
 }
 
-// Takes back the latest decision, and goes back to where it was made.
+pub fn App.switch_unit(edit self) {
+  var next = @draft.value
+  next.switch_unit()
+  @show_switched(next)
+}
+
+// Takes back the latest decision, and goes back to the sounding that it was about.
 pub fn App.undo(edit self) {
   var next = @draft.value
   undone = next.undo() catch refusal {

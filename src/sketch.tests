@@ -50,8 +50,14 @@ test "the chosen sounding never spoils another figure" {
   expect under.text().contains(" 2.0 ") and ui.highlighted_text(under).trim() == "0"
 }
 
-test "every figure on a map is a whole printed one" (points: List<Point>, columns: u8, zoom: Zoom) {
-  current = Draft.new(survey_of(points), Rules { spacing: 1 })
+test "every figure on a map is a whole printed one" (
+  points: List<Point>,
+  columns: u8,
+  zoom: Zoom,
+  is_in_feet: Bool,
+) {
+  var current = Draft.new(survey_of(points), Rules { spacing: 1 })
+  if is_in_feet { current.switch_unit() }
   printed = current.chart.labels.printed
   text = sketched(current, printed[0], (Int(columns) + 9, 15), zoom).text().replace("·", " ")
   for word in text.split_in(ascii_set(" \n!*@[]")) {

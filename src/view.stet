@@ -17,6 +17,7 @@ pub fn show(edit app: App, edit folder: Storage) {
   claim never uses App.mark_saved except [save]
 
   header(app)
+  unit_line(app)
   ui.row(height: :fill, () => {
     map_panel(app)
     soundings_panel(edit app)
@@ -60,6 +61,7 @@ fn handle_keys(edit app: App, edit folder: Storage) {
   if ui.is_pressed(:char('r')) { app.begin_referral() }
   if ui.is_pressed(:char('k')) { app.decide(:keep) }
   if ui.is_pressed(:char('x')) { app.decide(:withdraw) }
+  if ui.is_pressed(:char('f')) { app.switch_unit() }
   if ui.is_pressed(:char('u')) { app.undo() }
   if ui.is_pressed(:right) or ui.is_pressed(:char('n')) { app.move(1) }
   if ui.is_pressed(:left) or ui.is_pressed(:char('p')) { app.move(-1) }
@@ -93,6 +95,14 @@ fn header(app: App) {
   })
 }
 
+// This has a row to itself, so that no long count or title can push it off the screen.
+fn unit_line(app: App) {
+  ui.row(gap: 1, padding: (1, 0), () => {
+    ui.label("Labels in {app.draft.unit().name}", style: Style { bold: true })
+    key_line([("f", "switch")])
+  })
+}
+
 fn map_panel(app: App) {
   title = if app.spot() is some(spot) {
     "Spot {app.position + 1} of {app.spots.size}: {wording.title(spot)}"
@@ -118,7 +128,7 @@ fn choice_of(app: App) -> Choice {
 }
 
 const sounding_columns = [
-  ui.TableColumn { title: "Depth", width: :fixed(9), align: :right },
+  ui.TableColumn { title: "Depth (m)", width: :fixed(9), align: :right },
   ui.TableColumn { title: "Label", width: :fill },
 ]
 

@@ -4,8 +4,9 @@ import system { FakeDisk }
 import ./decisions { Decision }
 import ./draft { Draft }
 import ./model { Model, compare }
+import ./reports
 import ./rules { Rules }
-import ./samples { Point, Setup, sounding_at, survey_of }
+import ./samples { Point, Setup, deep_survey_of, sounding_at, survey_of }
 import ./sounding { Sounding }
 
 with Fs, Disk, FileInfo, FileControl = FakeDisk.new()
@@ -134,13 +135,86 @@ test "u goes back to the sounding that was decided" {
   expect app.draft == bay().draft
 }
 
+test "the screen lists f, and says the unit, even when it's narrow or a dialog is open" {
+  (keys, unit) = each(("", "meters"), ("f", "feet"), ("ff", "meters"), ("fu", "meters"))
+  var app = bay(), session = ui.Session.new((each(30, 80), 24))
+  session.send_keys(keys + each("", "r", "q"), uses_alt: false)
+  expect render(edit session, edit app).contains("Labels in {unit}  f switch")
+}
+
+test "in feet, every sentence has the labels' figures in feet, and the rest in meters" {
+  (keys, expected) = each(
+    ("", "Switched the labels to feet."),
+    ("", "5 m lies 40 m south of the printed 29, and is 4 m shallower."),
+    ("", "Add prints 16 too. Swap drops 29."),
+    ("a", "Added 16."),
+    ("au", "Undid the decision about 16."),
+    (down + "s", "Swapped 20 in for 29."),
+    ("n", "1.8 m lies 45 m east of the printed 3. Its label now has room."),
+    ("u", "Switched the labels to meters."),
+  )
+
+  expect screen_after("f" + keys).contains(expected)
+}
+
+test "f, and undoing it, stay on the chosen sounding" {
+  expect screen_after(down + each("f", "ff", "fu")).contains("6.25 m lies")
+  expect screen_after(each("nf", "fnu")).contains("Spot 2 of 2: crowded")
+}
+
+test "f isn't taken as a command while she's asked about saving" {
+  expect screen_after("qf\x1b") == screen_after("")
+}
+
+test "f says when it displaces a label, and stays on a spot that has moved down the queue" {
+  soundings = [
+    sounding_at(2, 0, 0, 40),
+    sounding_at(3, 50, 0, 41),
+    sounding_at(4, 1000, 0, 50),
+    sounding_at(5, 1030, 0, 51),
+  ]
+
+  var app = App.new(Draft.new(soundings, Rules { spacing: 1 }))
+  expect press(edit app, "").contains("Spot 1 of 1")
+  screen = press(edit app, "f")
+  expect screen.contains("Switched the labels to feet. 1 had no room, and went to the queue.")
+  expect screen.contains("Spot 2 of 2") and screen.contains("2 of 4 printed")
+  expect screen.contains("51 m lies 30 m east of the printed 164. Its label collides with 164.")
+
+  back = press(edit app, each("f", "u"))
+  expect back.contains("Switched the labels to meters. 1 came back from the queue.")
+  expect back.contains("Spot 1 of 1") and back.contains("3 of 4 printed")
+}
+
+test "f leaves a sounding only if that's no longer a concern, and f again restores the tables" (
+  points: List<Point>,
+  setup: Setup,
+  steps: u8,
+  row: u8,
+) {
+  var app = App.new(Draft.new(deep_survey_of(points), setup.rules))
+  app.move(steps)
+  app.choose(row % 3)
+  before = copy app
+  app.switch_unit()
+  chosen = before.chosen()?.sounding
+  if app.draft.concerns().any(concern => concern.sounding == chosen) {
+    expect app.chosen()?.sounding == chosen
+  }
+
+  app.switch_unit()
+  expect reports.selection_table(app.draft.value) == reports.selection_table(before.draft.value)
+  expect reports.concerns_table(app.draft.value) == reports.concerns_table(before.draft.value)
+}
+
 test "whatever is pressed, the queue is the draft's and the choice is in it" (choices: List<u8>) {
   var app = bay(), session = ui.Session.new((80, 24))
   _ = render(edit session, edit app)
   for choice in choices.first_items(60) {
     events = session.active_events()
     session.send_event(events[choice % events.size])
-    _ = render(edit session, edit app)
+    screen = render(edit session, edit app)
+    expect screen.contains("Labels in {app.draft.unit().name}")
     expect app.spots.value == app.draft.spots()
     expect app.spots.is_empty() or app.chosen() is not none
   }
