@@ -14,9 +14,10 @@ pub fn overlap(a: Sounding, b: Sounding, scale: Scale, unit: Unit) -> Bool {
   // Labels that are allowed together don't touch on paper, whatever the rounding above.
   claim result or are_apart_on_paper(a, b, scale, unit)
 
+  // Most pairs that are tried are in other rows, so this comes before their sizes are looked up.
+  if (a.y - b.y).abs() >= character_height(scale) { return false }
   characters = figure_size(a.depth, unit) + figure_size(b.depth, unit) + 2
   2 * (a.x - b.x).abs() < characters * character_width(scale)
-    and (a.y - b.y).abs() < character_height(scale)
 }
 
 // Whether one figure is wholly above or beside the other. A figure of n characters reaches
