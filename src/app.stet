@@ -145,6 +145,8 @@ pub fn App.finish_referral(edit self) {
 }
 
 pub fn App.switch_unit(edit self) {
+  claim @draft.unit() != old @draft.unit() and @saving is :changed
+
   var next = @draft.value
   next.switch_unit()
   @show_switched(next)

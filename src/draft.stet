@@ -4,7 +4,7 @@ import ./chart { Chart }
 import ./concerns { Concern, Referral, Spot, flags, misleads }
 import ./labels { Labels, is_nearest, overlap }
 import ./rules { Rules }
-import ./selection { Selection, first_selection, place }
+import ./selection { Selection, first_selection, is_displaced, place }
 import ./sounding { Line, Sounding, Unit }
 import ./survey { at_line, has_distinct_lines }
 
@@ -36,6 +36,9 @@ pub type Draft {
 
   // Nor does any alter the record of what was carried over.
   claim every method { @changes == old @changes }
+
+  // Only a switch, or undoing one, changes the unit.
+  claim every method except [switch_unit, undo, print_in_other_unit] { @unit() == old @unit() }
 
   // One that's refused changes nothing at all.
   claim every method {
@@ -281,6 +284,15 @@ pub fn Draft.withdraw(edit self, spot: Spot) {
 
 // Switching straight back prints the labels that were displaced again.
 pub fn Draft.switch_unit(edit self) {
+  claim @unit() != old @unit() and @referrals == old @referrals
+
+  // **A label comes off only if one that's no deeper is in its way,** and is then crowded.
+  claim every label in old @chart.labels.printed {
+    @chart.labels.printed.has(label)
+      or (@crowded.has(label.line)
+        and is_displaced(label, @chart.labels.printed, @rules.scale, @unit()))
+  }
+
   restored: List<Line> = if @history.last() is some((_, :switched(lines))) { lines } else { [] }
   displaced = @print_in_other_unit(restored)
   @history.push((none, :switched(displaced)))

@@ -20,12 +20,32 @@ pub fn first_selection(survey: [Sounding], rules: Rules) -> Selection {
   place(proposals(survey, rules), rules.scale, :meters)
 }
 
+// Whether a label that's no deeper than this one is in its way.
+pub spec fn is_displaced(point: Sounding, printed: [Sounding], scale: Scale, unit: Unit) -> Bool {
+  any label in printed {
+    label.depth <= point.depth and overlap(label, point, scale, unit)
+  }
+}
+
+spec fn is_shallowest_first(proposed: [Sounding]) -> Bool {
+  every j in 0..proposed.size {
+    every i in 0..j { proposed[i].depth <= proposed[j].depth }
+  }
+}
+
 // Prints each proposal in its turn, if its label has room.
 pub fn place(proposed: [Sounding], scale: Scale, unit: Unit) -> Selection {
   require proposed.size > 0
   claim result.labels.scale == scale and result.labels.unit == unit
   claim result.labels.printed.has(proposed[0])
   claim every label in result.labels.printed { proposed.has(label) }
+  claim if is_shallowest_first(proposed) {
+    every each in proposed {
+      result.labels.printed.has(each)
+        or (result.crowded.has(each.line)
+          and is_displaced(each, result.labels.printed, scale, unit))
+    }
+  }
 
   (chosen, crowded) = settle_collisions(proposed, scale, unit)
 
@@ -59,13 +79,24 @@ fn settle_collisions(
   require proposed.size > 0
   claim result.0.has(proposed[0]) and every label in result.0 { proposed.has(label) }
   claim leave_room(result.0, scale, unit)
+  claim if is_shallowest_first(proposed) {
+    every each in proposed {
+      result.0.has(each) or (result.1.has(each.line) and is_displaced(each, result.0, scale, unit))
+    }
+  }
 
   var chosen: List<Sounding> = [proposed[0]], crowded = List<Line>()
   var nearby = Nearby { radius: reach(scale) }
   nearby.add(proposed[0])
-  for each in proposed[1..] {
+  for at, each in proposed[1..] {
     invariant nearby.radius == reach(scale) and every label in chosen { nearby.holds(label) }
     invariant leave_room(chosen, scale, unit)
+    invariant nearby.holds_only(chosen) and every label in chosen { proposed[..at + 1].has(label) }
+    invariant if is_shallowest_first(proposed) {
+      every done in proposed[..at + 1] {
+        chosen.has(done) or (crowded.has(done.line) and is_displaced(done, chosen, scale, unit))
+      }
+    }
 
     if nearby.any_around(each, label => overlap(label, each, scale, unit)) {
       crowded.push(each.line)
@@ -152,6 +183,14 @@ pub fn Nearby.within_spacing(rules: Rules) -> Nearby {
 
 spec fn Nearby.holds(self, point: Sounding) -> Bool {
   @radius > 0 and @squares.get(square_of(point, @radius)) is some(filed) and filed.has(point)
+}
+
+spec fn Nearby.holds_only(self, points: [Sounding]) -> Bool {
+  every square: Square {
+    if @squares.get(square) is some(filed) {
+      every each in filed { points.has(each) }
+    }
+  }
 }
 
 pub fn Nearby.add(edit self, point: Sounding) {
