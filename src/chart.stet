@@ -43,7 +43,6 @@ pub fn Chart.exchange(edit self, dropped: [Sounding], added: [Sounding]) -> Bool
   var next = @labels
   next.remove(dropped)
   for at, label in added {
-    invariant next.scale == @labels.scale and next.unit == @labels.unit
     invariant every each in added[..at] { @survey.has(each) }
     invariant every each: Sounding {
       next.printed.has(each)

@@ -54,7 +54,6 @@ pub fn place(proposed: [Sounding], scale: Scale, unit: Unit) -> Selection {
   in_order = chosen.sorted_by(label => (label.x, label.y))
   for at, label in in_order {
     invariant every done in in_order[..at] { placed.printed.has(done) }
-    invariant placed.scale == scale and placed.unit == unit
     invariant every each in placed.printed { in_order.has(each) }
 
     // It's proved to be printed, since the chosen labels leave each other room.
