@@ -31,6 +31,7 @@ The survey is a CSV file with the columns `x`, `y` and `depth`, in meters. x run
 | `s` | Swaps it in for the labels in its way, or else for the nearest one |
 | `r`, `x` | Refers the spot to someone else with a note, or withdraws that |
 | `k` | Keeps a crowded spot as it is |
+| `f` | Switches the labels from meters to feet, or back |
 | `u` | Undoes a decision |
 | `+` `-` | Zooms the map |
 | `w`, `q` | Saves, or quits |
@@ -42,6 +43,13 @@ A save writes `selection.csv` (the printed soundings and their labels), `concern
 If the folder is renamed or deleted while it's open, a save makes it again. If another draft has taken its place, that's left alone, and yours is saved in a new folder inside it: `rescued-1`, then `rescued-2` at the next save, and so on. The screen names it, as does standard error when the program ends. To carry on from it, give it as the folder. Two runs that save in the very same instant aren't told apart, and nor is a folder that's exchanged for another in the middle of a save.
 
 A million soundings open in about a second, whichever way the survey runs, and a decision then takes a tenth of one. Nine million take seven seconds and 1.2 GB. A chart that's far too tall for any paper is slower: 250,000 labels, in a strip 160 m from top to bottom, took ten seconds.
+
+## Labels in feet
+After `f`, each label is a whole number of feet, rounded toward shallower water: on the map, in the sentences and in `selection.csv`, whose last column is then `label_ft`. All else stays in meters. The screen's second row says which unit the labels are in. Switching is a decision, so it needs saving and `u` takes it back. A draft keeps its unit when it's resumed or carried over.
+
+**A switch can take labels off the chart.** A figure may be wider in the other unit, as 40 m is 131 feet. Where two labels then collide, the deeper one goes to the queue as crowded, and the screen says how many did. `u` prints them again, and so does `f` before any other decision in that run. Adding and swapping go by the room that labels take in the present unit.
+
+A switch takes a quarter of a second on a million soundings, and three seconds on nine million, or on a million that are all printed.
 
 ## Carrying a draft over
 A draft belongs to one survey file, and to its scale, tolerance and spacing. To take your decisions to a corrected survey, or to other options, give a new folder:
@@ -68,33 +76,35 @@ A million soundings carry over in about a second, and nine million in ten second
 ## What's proved
 For every survey, after any decisions, and in a draft that was resumed from an edited file:
 - Every printed sounding is one of those that were read from the survey, with its own position and depth.
-- The charted depth is never deeper than the measured one, and is less than a meter shallower.
+- The charted depth is never deeper than the measured one, and is less than a meter shallower, or in feet less than a foot.
 - Every hidden shallow is flagged in the queue that the screen draws from, which is never out of date. If two labels are equally near, either can cause the flag.
-- No two labels overlap, given the number of characters in each.
+- No two labels overlap, given the number of characters that each has in the draft's unit.
 - No decision or undo changes the survey or the tolerance, and one that's refused leaves the draft as it was.
 - Adding drops no label, and keeping, referring or withdrawing changes none.
+- A switch changes the unit, and no other decision does. It takes a label off only if a printed one that's no deeper is in its way, and that sounding is then crowded.
 - A decision is marked as unsaved until a save of the draft has reported success.
 
-The first selection is also proved to print the survey's least depth. A `--scale` or `--tolerance` that's given is proved never to be ignored.
+The first selection is also proved to print the survey's least depth, and to be in meters. A `--scale` or `--tolerance` that's given is proved never to be ignored.
 
 All of that list holds for a draft that was carried over, too. As it arrives, these are also proved:
-- It prints the new survey's least depth, and each option is the one that was given, or else the old draft's.
+- It prints the new survey's least depth, in the old draft's unit, and each option is the one that was given, or else the old draft's.
 - Each old label is among the draft's changes, or that depth is still printed at that place. The same goes for each referred sounding, supposing that no two share a line of the old survey.
 - A sounding is referred only where the old draft referred one that was no more than the tolerance deeper.
 
 No decision or undo alters those changes. Pairing off soundings that share a place, and writing the changes as a table, are only tested.
 
-A draft that's resumed from the text of its `draft.json` is proved to have the rules, labels, crowded soundings, referrals and changes that were saved. That supposes that no two soundings share a line of the survey. This, and that a saved draft is accepted at all, are only tested.
+A draft that's resumed from the text of its `draft.json` is proved to have the rules, unit, labels, crowded soundings, referrals and changes that were saved. That supposes that no two soundings share a line of the survey. This, and that a saved draft is accepted at all, are only tested.
 
 A survey that's accepted is proved to have no depth of -999 or 9999 m. The other proofs begin once the survey has been read into numbers, and end before anything is drawn or put in a file.
 
 ## What's only tested
 - Reading the survey, rounding it down to the millimeter, and what's said of a bad row.
 - selection.csv and concerns.csv. Every cell is compared with a plain model (src/model.tests), after generated decisions and under several scales and tolerances.
-- Which decisions are accepted, which labels a swap drops, undo, the order of the queue, and that it flags nothing else as a hidden shallow. These use the same model.
+- Which decisions are accepted, which labels a swap drops, which ones switching back prints again, undo, the order of the queue, and that it flags nothing else as a hidden shallow. These use the same model.
 - What carrying over prints, crowds and refers, whether any sounding matches, and every cell of changes.csv. These are compared with another plain model (src/carrying_model.tests), after generated decisions and corrections.
 - That carrying over leaves the old draft's files and both surveys as they were, and each way that it's refused.
-- That a label's text is its charted depth and has the expected number of characters. This is tried for every figure that can be printed.
+- That a label's text is its charted depth and has the expected number of characters. This is tried for every figure that can be printed, in both units.
+- That the screen and selection.csv name the unit that their labels are in, and that a switch stays on the chosen sounding.
 - The spacing of the first selection, and finding shoals and crowded spots.
 - That each key does what it says, that the arrows bring every concern onto the screen, that its sentences are shown whole, and the map.
 - That Ctrl-C, a signal or a closed terminal saves the decisions, even if another follows.
@@ -102,4 +112,4 @@ A survey that's accepted is proved to have no depth of -999 or 9999 m. The other
 - That a save replaces no draft but the run's own, and can be resumed from. This is tried after generated moves, edits and other drafts, with every way of saving, and after a failure at each step of a save.
 - Writing and reading the folder's files. `stet test --thorough` tries every single fault that the simulator has for a small save, and a kill, a power cut, a failing disk and a signal at each of its steps in the whole program. It doesn't try every combination of faults.
 
-test/large_survey.py runs the built program on a million soundings, carries the draft over to a corrected survey, and checks the saved files with its own arithmetic. test/survey_shapes.py times both on long, bent and sparse surveys.
+test/large_survey.py runs the built program on a million soundings, carries the draft over to a corrected survey, and checks the saved files with its own arithmetic. test/survey_shapes.py times both on long, bent and sparse surveys. test/survey_in_feet.py switches a million deep soundings to feet, and checks the labels and their room.
