@@ -74,37 +74,43 @@ Every save of the new draft also writes `changes.csv`, which later decisions don
 A million soundings carry over in about a second, and nine million in ten seconds and 2 GB. It takes about twice as long as opening, so a million that are all printed, which open in six seconds, took fourteen.
 
 ## What's proved
-For every survey, after any decisions, and in a draft that was resumed from an edited file:
-- Every printed sounding is one of those that were read from the survey, with its own position and depth.
-- The charted depth is never deeper than the measured one, and is less than a meter shallower, or in feet less than a foot.
-- Every hidden shallow is flagged in the queue that the screen draws from, which is never out of date. If two labels are equally near, either can cause the flag.
+The proofs cover the soundings that were read from the survey, and stop before anything is drawn or put in a file. That every row is read, and read correctly, is only tested. The one thing proved of reading is that no depth of -999 or 9999 m is let in.
+
+These hold for every draft after any decisions, even one that was carried over, or resumed from an edited file:
+- Every printed sounding is one from the survey, with its own position and depth.
+- A depth is never rounded toward deeper water. Rounding takes off less than a meter, or in feet less than a foot.
+- Every hidden shallow is flagged in the queue, either as open or as referred, and the queue is never out of date. If two labels are equally near, either can cause the flag.
 - No two labels overlap, given the number of characters that each has in the draft's unit.
 - No decision or undo changes the survey or the tolerance, and one that's refused leaves the draft as it was.
 - Adding drops no label, and keeping, referring or withdrawing changes none.
-- A switch changes the unit, and no other decision does. It takes a label off only if a printed one that's no deeper is in its way, and that sounding is then crowded.
+- A switch changes the unit, and no other decision does. It takes a label off only if a printed one that's no deeper is in its way, and then marks it as crowded.
 - A decision is marked as unsaved until a save of the draft has reported success.
 
-The first selection is also proved to print the survey's least depth, and to be in meters. A `--scale` or `--tolerance` that's given is proved never to be ignored.
+The first selection prints the survey's least depth, and is in meters. A `--scale` or `--tolerance` that you give is never ignored.
 
-All of that list holds for a draft that was carried over, too. As it arrives, these are also proved:
-- It prints the new survey's least depth, in the old draft's unit, and each option is the one that was given, or else the old draft's.
-- Each old label is among the draft's changes, or that depth is still printed at that place. The same goes for each referred sounding, supposing that no two share a line of the old survey.
-- A sounding is referred only where the old draft referred one that was no more than the tolerance deeper.
+When a draft is carried over:
+- It prints the new survey's least depth, and keeps the old draft's unit. Each option is the one that you gave, or else the old draft's.
+- Each old label is still printed, at the same place and depth, or is listed among the changes.
+- Each sounding that was referred is still referred, at the same place and depth, or is listed among the changes.
+- A sounding arrives referred only if one at its place was referred before, and it hasn't risen by more than the tolerance.
+- No later decision or undo alters the list of changes.
 
-No decision or undo alters those changes. Pairing off soundings that share a place, and writing the changes as a table, are only tested.
+If a saved `draft.json` is accepted, the resumed draft has the options, unit, labels, crowded soundings, referrals and changes that were saved.
 
-A draft that's resumed from the text of its `draft.json` is proved to have the rules, unit, labels, crowded soundings, referrals and changes that were saved. That supposes that no two soundings share a line of the survey. This, and that a saved draft is accepted at all, are only tested.
-
-A survey that's accepted is proved to have no depth of -999 or 9999 m. The other proofs begin once the survey has been read into numbers, and end before anything is drawn or put in a file.
+These rules lean on a few things that are only tested:
+- That a sounding which is marked as crowded, or is referred, appears in the queue. This is proved only for hidden shallows.
+- That a label is said to be in another's way only if the two would be less than a character apart.
+- That no two soundings get the same line number, which resuming and carrying referrals over rely on.
+- That a saved draft is accepted when you resume it.
 
 ## What's only tested
 - Reading the survey, rounding it down to the millimeter, and what's said of a bad row.
 - selection.csv and concerns.csv. Every cell is compared with a plain model (src/model.tests), after generated decisions and under several scales and tolerances.
 - Which decisions are accepted, which labels a swap drops, which ones switching back prints again, undo, the order of the queue, and that it flags nothing else as a hidden shallow. These use the same model.
-- What carrying over prints, crowds and refers, whether any sounding matches, and every cell of changes.csv. These are compared with another plain model (src/carrying_model.tests), after generated decisions and corrections.
+- What carrying over prints, crowds and refers, how it pairs off soundings that share a place, whether any sounding matches, and every cell of changes.csv. These are compared with another plain model (src/carrying_model.tests), after generated decisions and corrections.
 - That carrying over leaves the old draft's files and both surveys as they were, and each way that it's refused.
 - That a label's text is its charted depth and has the expected number of characters. This is tried for every figure that can be printed, in both units.
-- That the screen and selection.csv name the unit that their labels are in, and that a switch stays on the chosen sounding.
+- That the screen and selection.csv name the unit that their labels are in, and that a switch stays on the chosen sounding if that's still in the queue.
 - The spacing of the first selection, and finding shoals and crowded spots.
 - That each key does what it says, that the arrows bring every concern onto the screen, that its sentences are shown whole, and the map.
 - That Ctrl-C, a signal or a closed terminal saves the decisions, even if another follows.
