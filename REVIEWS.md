@@ -31,3 +31,41 @@ Worst first. A survey's rows follow the header `x,y,depth`, and the options are 
 7. **At 80 columns, a large survey cuts the top row short.** With a million soundings, 70,562 spots and `--tolerance 0.55`, it ends in "tolerance 0.5…", and the tolerance is shown nowhere else.
 
 A survey in degrees, a "no data" mark of -99 and a last number that's cut off all do what README.md warns of. The owner has settled those.
+
+## 2027-01-07, at 9c3dddf
+A second review, which looked where the first didn't. **One bug found,** and five more cases for the owner.
+
+### The bug
+**If one of a draft's files is a symbolic link, the draft resumes as "saved", but no save works, and closing the terminal loses the decisions without a word.**
+
+Input: open the cove of TICKET.md with the folder `out`, and press `w` and `q`. Give the table a name to publish it under, and leave a link in its place:
+
+    cd out && mv selection.csv cove.csv && ln -s cove.csv selection.csv
+
+Resume the draft, press `a`, close the terminal, and resume it again.
+
+The right answer is "4 of 6 printed". NOTES.md says that a closed terminal saves any new decisions, that a save replaces all of the draft's tables, and that decisions are saved somewhere or she's told that they weren't (rules 6 and 9). The folder and every file in it can be written. It would also do to refuse the draft on opening, before there's anything to lose.
+
+The program opens with "saved" and no warning. After the terminal is closed, it resumes with "3 of 6 printed" and "saved". The other ways of saving fail too, but do say so:
+- `w`, or `q` and `y`, shows "Not saved: access is denied". That names no file and no link, so she can't tell what to mend. If the link is removed, `w` works.
+- Ctrl-C exits with code 1, and the decisions are gone. Only then does standard error name the link.
+
+A linked concerns.csv or draft.json loses them in the same way. So does a selection.csv that's linked to a file outside the folder, though that draft opens as "not saved".
+
+### What was tried
+All of it was done with the built program, on a terminal.
+- 300 random surveys under various options, each resumed and carried over up to three times, with about 22,000 keys and resizes. A separate model of NOTES.md checked the screen after each one: the counts, the sentences' figures, distances and directions, and each label's text, place and underline on the map. It also checked the three tables, but for the spots' order. Nothing differed.
+- The build from before there were feet (b47631a) against this one, in 30 random sessions. The saved files were the same byte for byte, and each old draft resumed as saved.
+- Eleven signals, `nohup`, a terminal that's closed during a dialog or a flood of keys, and a suspended run with `kill %1`, `bg`, `disown` or `exit` in a shell.
+- The mouse, Tab, paging, function keys and other terminals' escape codes, also inside dialogs. `NO_COLOR`, and a note of 300 KB.
+- Options in other orders and spellings, odd folder names, one draft inside another, both surveys from pipes, a deleted parent folder, and tables replaced by folders or links.
+- A million soundings at the ends of the options' ranges, and carried from one end to the other. No step took over ten seconds.
+
+### For the owner to decide
+Worst first, and numbered on from the first review's.
+
+8. **A corrected survey that's written with full floating-point digits loses most of its matches.** A tool that writes `%.18e` turns 40.3 into `4.029999999999999716e+01`, which is rounded down to 40.299, and so is another place. The sample harbor, rewritten that way with no correction at all, carries over 11 of its 41 labels. With two referrals, changes.csv lists 78 soundings as `gone`, though none is. Nothing is lost silently, but her choices are undone. Should positions be rounded to the nearest millimeter?
+9. **A survey that was converted from whole feet prints four in five of those depths a foot short.** 6 ft is 1.8288 m, which is kept as 1.828 and printed as 5. Depths of 1 to 10 ft print as 0, 1, 2, 3, 5, 5, 6, 7, 8 and 10. The ticket asks for this, and it errs on the safe side, but the label is then a whole foot from the depth in the file. Should README.md warn of it?
+10. **Not every signal saves,** though NOTES.md and README.md just say "a signal". Press `a` on the cove, and send one. SIGHUP, SIGINT, SIGTERM and SIGQUIT save. SIGUSR1, SIGUSR2, SIGALRM and SIGXCPU (a limit on CPU time) end the run with nothing saved. Should they save, or should the pages name the four that do?
+11. **A signal saves nothing while the terminal isn't taking output.** Press `a`, stop the terminal's output as flow control does, and send SIGTERM. After 100 seconds nothing was saved. It saved once the output was let go, but a shutdown would have killed it by then. Should the save come first?
+12. **Alt with a letter acts as that letter.** Some terminals send Option-Right as Alt-f, so that arrow switches the labels to feet, which can displace some. The screen says so, and `u` takes it back. Should such keys be ignored?
