@@ -1018,3 +1018,37 @@ test "a label that a switch displaces is saved as a concern, and the draft resum
     expect shows_saved(start("survey.csv out", "Its label collides with 131."))
   })
 }
+
+// By the rules of CSV, all that's between the two ditto marks is one remark, and so is the rock.
+const dittos = "x,y,depth,bottom\n0,0,12,rock\n500,0,11,\"\n1000,0,0.8,\"\n1500,0,12,sand\n"
+
+test "a survey with ditto marks is refused, but not one with quoted remarks" with scenarios {
+  with_survey(() => {
+    write_file("survey.csv", dittos)
+    check_refused("survey.csv new", 1, "line 3: a cell has a line break")
+
+    write_file("survey.csv", dittos.replace("\"", `"rock, 6"" ledge"`))
+    _ = start("survey.csv new", "4 of 4 printed")
+  })
+}
+
+test "a draft of a survey with ditto marks can't be resumed, but can be carried over"
+    with scenarios {
+  with_survey(() => {
+    // These are the files that the program wrote while it took such a survey.
+    draft = `{"survey_sha256":"16cddc001bb58c7806d3faf269a0ec5d8b844f91e77ff2cb6050eb49d7761293",`
+      + `"choices":{"rules":{"scale":10000,"tolerance":500,"spacing":12},`
+      + `"printed":[2,3,5],"crowded":[],"referrals":[]}}`
+    selection = "line,x,y,depth,label\n2,0,0,12,12.0\n3,500,0,11,11.0\n5,1500,0,12,12.0\n"
+    concerns = "line,x,y,depth,concern,neighbor_line,neighbor_depth,shallower_by,spot,status,note\n"
+    write_file("old.csv", dittos)
+    write_file("old/draft.json", draft + "\n")
+    write_file("old/selection.csv", selection)
+    write_file("old/concerns.csv", concerns)
+    check_refused("old.csv old", 1, "line 3: a cell has a line break")
+    check_refused("old.csv new {from_old}", 1, "line 3: a cell has a line break")
+
+    carry(dittos.replace("\"", "rock"), "4 of 4 printed")
+    expect changes_in("new") == ["4,1000,0,0.8,,,added,"]
+  })
+}
