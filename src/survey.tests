@@ -83,3 +83,38 @@ test "a mark is refused however it's spelled, and a depth a millimeter from it i
     expect outcome == "{mark + offset}"
   }
 }
+
+// What a hand may put in a remark, knowing nothing of CSV.
+table Scribble | text: Str {
+  word         | "rock"
+  ditto        | "\""
+  opened       | "\"rock"
+  closed       | "6\""
+  quoted       | `"rock, 6"" ledge"`
+}
+
+fn line_named_in(message: Str) -> Int? {
+  rest = try message.cut_text("line ").1
+  rest[..rest.bytes.find_where(byte => not byte.is_digit()) else rest.size].to_int()
+}
+
+// Each row gets a line, and its remark goes in the same column as the header's.
+test "whatever the remarks are, every row is read, or the first that can't be is named" (
+  heading: Scribble,
+  remarks: List<Scribble>,
+) {
+  (column, ending) = (each(0..=3), each("\n", "\r\n"))
+  var text = ""
+  for at, remark in [heading] + remarks + [:word] {
+    var cells: List<Text> = if at == 0 { ["x", "y", "depth"] } else { ["{at}", "0", "5"] }
+    cells.insert(column, remark.text)
+    text.add(cells.join(",") + ending)
+  }
+
+  outcome = ("{parse(text).size} soundings") catch e { "{e}" }
+  if text.lines().find_where(line => line.count("\"") % 2 == 1) is some(at) {
+    expect line_named_in(outcome) == at + 1
+  } else {
+    expect outcome == "{remarks.size + 1} soundings"
+  }
+}
