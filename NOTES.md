@@ -19,6 +19,7 @@
 13. The unit that the screen and selection.csv give is always the one that their labels are in.
 14. A label in feet is less than a foot from the measured depth.
 15. A draft that I never switch saves the same tables as it did before there were feet.
+16. No row of the survey that I'm charting is skipped without my being told.
 
 ## Other rules
 The owner has settled these:
@@ -37,6 +38,7 @@ The rest:
 - In meters, labels are rounded down to tenths of a meter in less than 21 m of water, to halves in less than 31 m, and otherwise to whole meters. A drying height is printed with a minus sign.
 - Positions and depths are kept to the millimeter, and further places are rounded down.
 - One bad row refuses the whole survey, as does a depth outside -9,000 to 12,000 m. So does a second column named x, y or depth. Other columns are ignored, and needn't be UTF-8.
+- A cell with a line break in it (LF or CR) makes a bad row, in any column, even in the header, and even in a survey that already has a draft. The exit code is 1, no file or folder is made, and the message gives the line where that row begins. Only `--from-survey` may have such cells.
 - A depth that comes to -999 or 9999 m is a bad row, even in a survey that already has a draft. The exit code is 1, and the message gives the line and says that it looks like a "no data" mark. Those values are fine as x or y.
 - A character is 1.5 by 3 mm on paper. A label is centered on its sounding, and labels side by side stay a character apart.
 - The top of a shoal is proposed even within the spacing. It's the shallowest sounding in a block 4.5 mm square on paper, and more than the tolerance above another there.

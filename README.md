@@ -12,6 +12,8 @@ Thins a dense depth survey into readable chart numbers. It makes a first selecti
 
 The survey is a CSV file with the columns `x`, `y` and `depth`, in meters. x runs east and y north, so project latitudes and longitudes first. Depth is positive downward, and a drying height is negative. The draft is saved in the folder, and the same command carries on from it.
 
+**No cell may have a line break in it,** even in quotes or in the header, since two ditto marks (`"`) would then hide the rows between them. Such a survey is refused, with the line where that row begins, even if it already has a draft. It's still accepted as `--from-survey`, so mend a copy and carry the draft over to that.
+
 **Check the survey first.** A depth of -999 or 9999 is refused as a "no data" mark, with its line. These other mistakes can't be told from a good survey, so they're taken as they stand, with no warning:
 - Positions in degrees are read as meters. The chart then has a single label, and may have nothing to ask.
 - Any other "no data" mark that could be a depth, such as -99, 0 or 999, is taken for one. It can be printed, and push a real rock off the chart.

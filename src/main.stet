@@ -16,7 +16,7 @@ import ./meters { Meters }
 import ./rules { Rules, Spacing }
 import ./sounding { Sounding }
 import ./storage { Storage }
-import ./survey
+import ./survey { LineBreaks }
 import ./view
 import ./wording
 
@@ -73,12 +73,20 @@ fn run_on_screen(edit work: Work) -> (ui.Ending, unix.SignalKind?) {
 }
 
 // Returns the soundings, and the storage that's tied to them.
-fn read_survey(name: LogLine, file: Path, take folder: Path) -> (List<Sounding>, Storage) {
+fn read_survey(
+  name: LogLine,
+  file: Path,
+  line_breaks: LineBreaks,
+  take folder: Path,
+) -> (List<Sounding>, Storage) {
   contents = io.read(file) catch e { fail Failure { message: "can't read {name}: {e}" } }
 
   // Other columns may be in any encoding. A stray byte in one that's used still refuses its row.
   text = contents.utf8_lossy()
-  soundings = survey.parse(text) catch e { fail Failure { message: "can't use {name}: {e}" } }
+  soundings = survey.parse(text, line_breaks) catch e {
+    fail Failure { message: "can't use {name}: {e}" }
+  }
+
   (soundings, Storage.new(folder, contents))
 }
 
@@ -95,7 +103,8 @@ fn lock(folder: Path) -> io.Lock {
 fn read_old_draft(file: Path, path: Path) -> Draft {
   claim never uses files except [files.read, io.Folder.lock]
 
-  var (soundings, folder) = read_survey("the old survey", file, path)
+  // She has to be able to carry a draft over to the survey that mends its line breaks.
+  var (soundings, folder) = read_survey("the old survey", file, :allowed, path)
   saved = {
     _lock = io.Folder.open_to_read(path).lock(0s, shared: true)
     folder.load(soundings)
@@ -159,7 +168,8 @@ fn open(options: Options) -> (Work, io.Lock) {
     none
   }
 
-  var (soundings, folder) = read_survey("the survey", options.survey.path(), options.folder.path())
+  var (soundings, folder) =
+    read_survey("the survey", options.survey.path(), :refused, options.folder.path())
   if earlier is some(old_draft) {
     // This comes before the lock, so that no folder is made if it's refused.
     app = begin_from(old_draft, soundings, options)
@@ -174,9 +184,10 @@ fn open(options: Options) -> (Work, io.Lock) {
 }
 
 fn run(options: Options) -> ui.Ending {
-  // The survey that all the other claims speak of is the one that was read.
+  // The survey that all the other claims speak of is the one that was read, with no line breaks.
   claim before run_on_screen(work) {
-    last survey.parse returned soundings and work.app.draft.chart.survey.value == soundings
+    last survey.parse(_, :refused) returned soundings
+      and work.app.draft.chart.survey.value == soundings
   }
 
   var (work, _lock) = open(options)

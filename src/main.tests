@@ -379,7 +379,7 @@ test "other columns may share a name, or be in another encoding" with scenarios 
 // The names are few, so that they repeat.
 data OtherColumn { name: u8, cell: List<u8>, position: u8 }
 
-test "no other column changes what's read, whatever it holds" (others: List<OtherColumn>)
+test "no other column changes what's read, unless it holds a line break" (others: List<OtherColumn>)
     with scenarios {
   with_survey(() => {
     var columns = [("x", "7"), ("y", "8"), ("depth", "9.5")].map(
@@ -393,6 +393,10 @@ test "no other column changes what's read, whatever it holds" (others: List<Othe
 
     (names, cells) = (columns.map(column => column.0), columns.map(column => column.1))
     write_file("survey.csv", concat([names.join(","), "\n", cells.join(","), "\n"]))
+    if cells.any(cell => cell.has('\n') or cell.has('\r')) {
+      return check_refused("survey.csv new", 1, "line 2: a cell has a line break")
+    }
+
     program = start("survey.csv out", "1 of 1 printed")
     program.type_text("qy")
     expect program.wait_for_exit(5s) == 0 and saved_tables() == ("2,7,8,9.5,9.5", "")

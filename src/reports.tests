@@ -39,7 +39,7 @@ test "the tables hold just what the draft does" (points: List<Point>, decisions:
   expect measurements(survey.parse(selection_table(current)))
     == measurements(current.chart.labels.printed)
 
-  listed = survey.parse(concerns_table(current)) catch :empty { [] }
+  listed = survey.parse(concerns_table(current), :allowed) catch :empty { [] }
   expect measurements(listed) == measurements(current.concerns().map(each => each.sounding))
 }
 

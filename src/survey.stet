@@ -5,6 +5,7 @@ import ./sounding { Coordinate, Depth, Line, Sounding }
 
 pub type Problem =
   | not_csv(csv.ParseError)
+  | line_break(line: Line)
   | no_column(Text)
   | repeated_column(Text)
   | not_a_number(line: Line, column: Text)
@@ -16,6 +17,7 @@ pub Problem is Shown {
   fn text(self) -> LogLine {
     match self {
       :not_csv(reason) => "{reason}"
+      :line_break(line) => "line {line}: a cell has a line break in it. Is there a ditto mark?"
       :no_column(name) => "the first line has to name the columns x, y and depth, but has no {name}"
       :repeated_column(name) => "the first line names more than one column {name}"
       :not_a_number(line, column) => "line {line}: {column} isn't a number of meters"
@@ -26,9 +28,12 @@ pub Problem is Shown {
   }
 }
 
+// CSV lets a quoted cell run over several lines, so two stray quotes can hide the rows between.
+pub type LineBreaks = refused | allowed
+
 // Returns the soundings in the order of their lines. One bad row fails the whole survey, since a
 // row that was skipped could be the rock.
-pub fn parse(text: Str) -> List<Sounding> {
+pub fn parse(text: Str, line_breaks: LineBreaks = :refused) -> List<Sounding> {
   claim if succeeds { result.size > 0 }
 
   // **No "no data" mark is taken for a measurement.**
@@ -36,7 +41,7 @@ pub fn parse(text: Str) -> List<Sounding> {
     every each in result { each.depth != -999_000 and each.depth != 9_999_000 }
   }
 
-  soundings = parse_rows(text) catch csv.ParseError(reason) { fail Problem.not_csv(reason) }
+  soundings = parse_rows(text, line_breaks)
   if soundings.is_empty() { fail Problem.empty }
   soundings
 }
@@ -45,15 +50,18 @@ pub fn parse(text: Str) -> List<Sounding> {
 const no_data_marks = [-999_000, 9_999_000]
 
 // The header is read as a plain row, since a named reader would refuse any name that's repeated.
-fn parse_rows(text: Str) -> List<Sounding> {
+fn parse_rows(text: Str, line_breaks: LineBreaks) -> List<Sounding> {
   var rows = csv.reader(text, ','), soundings = List<Sounding>()
-  _ = rows.next()
+  _ = next_row(edit rows, line_breaks)
   names: List<Text> = rows.row.map(name => name.trim().lower_ascii())
   (east, north, down) = (column_of(names, "x"), column_of(names, "y"), column_of(names, "depth"))
 
-  while rows.next() {
+  while next_row(edit rows, line_breaks) {
     line = rows.line
-    if rows.row.size != names.size { fail csv.ParseError { line, kind: :wrong_cell_count } }
+    if rows.row.size != names.size {
+      fail Problem.not_csv(csv.ParseError { line, kind: :wrong_cell_count })
+    }
+
     x = Coordinate.of(length_in(rows, east)) else fail Problem.out_of_range(line, "x")
     y = Coordinate.of(length_in(rows, north)) else fail Problem.out_of_range(line, "y")
     depth = Depth.of(length_in(rows, down)) else fail Problem.out_of_range(line, "depth")
@@ -62,6 +70,23 @@ fn parse_rows(text: Str) -> List<Sounding> {
   }
 
   soundings
+}
+
+const line_ends = ascii_set("\r\n")
+
+// Returns false if no rows are left.
+fn next_row(edit rows: csv.Reader, line_breaks: LineBreaks) -> Bool {
+  has_row = rows.next() catch reason {
+    // If the row has run on past its own line, that's where the mistake is.
+    if line_breaks is :refused and reason.line > rows.line { fail Problem.line_break(rows.line) }
+    fail Problem.not_csv(reason)
+  }
+
+  if line_breaks is :refused and rows.row.any(cell => cell.bytes.find_in(line_ends) is not none) {
+    fail Problem.line_break(rows.line)
+  }
+
+  has_row
 }
 
 data Column { name: Str, position: Size }

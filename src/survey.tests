@@ -18,9 +18,15 @@ test "each sounding has a line of its own, and is found by it" (breaks: List<(Bo
     text.add(if has_long_remark { "0,0,1,\"weed\nkelp\"" } else { "0,0,1," })
   }
 
-  soundings = parse(text)
+  soundings = parse(text, :allowed)
   expect soundings.map(each => each.line) == lines
   for each in soundings { expect at_line(soundings, each.line) == each }
+
+  if breaks.find_where(((_, has_long_remark)) => has_long_remark) is some(at) {
+    expect parse(text) fails Problem.line_break(line) and line == lines[at + 1]
+  } else {
+    expect parse(text) == soundings
+  }
 }
 
 test "a survey with a bad row is refused" {
@@ -33,6 +39,17 @@ test "a survey with a bad row is refused" {
 
   // These two would share a line.
   expect parse("x,y,depth\n1,2,3\r4,5,6\n") fails Problem.not_csv(_)
+  expect parse("x,y,depth\n1,2,3\n\n\r4,5,6\n") fails Problem.not_csv(csv.ParseError {
+    line: 4,
+    ..,
+  })
+}
+
+test "any line break is refused, even in the header or around a number" {
+  ending = each("\n", "\r\n", "\r")
+  expect parse("\nx,y,depth,\"sea{ending}bed\"\n1,2,3,\n") fails Problem.line_break(2)
+  expect parse("x,y,\"depth{ending}\"\n1,2,3\n") fails Problem.line_break(1)
+  expect parse("x,y,depth\n1,2,\"3{ending}\"\n") fails Problem.line_break(2)
 }
 
 // A z column is often a height, whose sign is the other way around.
