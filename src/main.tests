@@ -1,4 +1,5 @@
 // These tests run the real main on a simulated machine, with a terminal.
+import file_details
 import io
 import sim
 import extra/tui
@@ -1054,5 +1055,54 @@ test "a draft of a survey with ditto marks can't be resumed, but can be carried 
 
     carry(dittos.replace("\"", "rock"), "4 of 4 printed")
     expect changes_in("new") == ["4,1000,0,0.8,,,added,"]
+  })
+}
+
+fn link(target: Path, at: Path) {
+  main_host().run_function(() => file_details.make_symlink(target, at))
+}
+
+// Returns none if there's no link of that name.
+fn target_of(path: Path) -> List<u8>? {
+  main_host().run_function(() => {
+    if file_details.metadata(path, follow: false)?.kind != :link { return none }
+    some(file_details.link_target(path))
+  })
+}
+
+fn check_cove_resumes(folder: Str, printed: Int) {
+  program = start("survey.csv {folder}", "{printed} of 6 printed")
+  expect shows_saved(program)
+  program.type_text("q")
+  expect program.wait_for_exit(5s) == 0
+}
+
+test "a draft is refused for as long as one of its files is a link" with scenarios {
+  with_cove(() => {
+    save_and_quit(start("survey.csv out", "3 of 6 printed"))
+    name = each(file_names)
+    rename("out/{name}", "out/cove.csv")
+    link(if each(true, false) { "cove.csv" } else { "nowhere" }, at: "out/{name}")
+    check_refused("survey.csv out", 1, "{name} is a link")
+
+    rename("out/cove.csv", "out/{name}")
+    check_cove_resumes("out", 3)
+  })
+}
+
+test "if a link appears while the draft is open, closing the terminal rescues it" with scenarios {
+  with_cove(() => {
+    program = start("survey.csv out", "3 of 6 printed")
+    press(program, "w", "Saved")
+    rename("out/selection.csv", "out/cove.csv")
+    link("cove.csv", at: "out/selection.csv")
+    before = all_files()
+    press(program, "a", "4 of 6 printed")
+    stop(program, :closed_terminal)
+    expect program.wait_for_exit(10s) == 130
+
+    check_cove_resumes("out/rescued-1", 4)
+    for path, contents in before { expect all_files().get(path) == contents }
+    expect target_of("out/selection.csv") == "cove.csv".bytes
   })
 }
