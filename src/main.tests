@@ -2,6 +2,7 @@
 import file_details
 import io
 import sim
+import system
 import extra/tui
 import server/scenarios {
   HostProcess, becomes_true, main_host, read_file, run_command, start_command, write_file,
@@ -1104,5 +1105,103 @@ test "if a link appears while the draft is open, closing the terminal rescues it
     check_cove_resumes("out/rescued-1", 4)
     for path, contents in before { expect all_files().get(path) == contents }
     expect target_of("out/selection.csv") == "cove.csv".bytes
+  })
+}
+
+// Where a link may lead. A file there has the name's old contents, or else a table of changes.
+type Target = file_beside | other_file | file_outside | subfolder | nowhere | itself
+
+fn put_link(name: Str, target: Target) {
+  contents = read_file("out/{name}") else "line,x,y,depth,old_line,old_depth,change,note\n"
+  scenarios.remove_file("out/{name}")
+  for path in ["out/kept", "kept", "out/sub/kept"] { write_file(path, contents) }
+  write_file("out/mine", "mine")
+  leads_to: Path = match target {
+    :file_beside => "kept"
+    :other_file => "mine"
+    :file_outside => "../kept"
+    :subfolder => "sub"
+    :nowhere => "absent"
+    :itself => system.any_path(name)
+  }
+
+  link(leads_to, at: "out/{name}")
+}
+
+// The names in a folder that a link may have. A save stages each file under the dotted one.
+table Name         | file: Str            | is_always_saved: Bool {
+  draft            | "draft.json"         | true
+  selection        | "selection.csv"      | true
+  concerns         | "concerns.csv"       | true
+  changes          | "changes.csv"        | false
+  staged_draft     | ".draft.json.new"    | true
+  staged_selection | ".selection.csv.new" | true
+  staged_concerns  | ".concerns.csv.new"  | true
+  staged_changes   | ".changes.csv.new"   | false
+}
+
+type Timing = before_first_run | between_runs | while_open
+
+test "wherever a link leads, it's left alone, and the draft is refused or can be saved" (
+  name: Name,
+  target: Target,
+  timing: Timing,
+  is_carried: Bool,
+  way: Stop?,
+) with scenarios {
+  with_cove(() => {
+    write_file("old.csv", cove)
+    if is_carried { save_and_quit(start("old.csv old", "3 of 6 printed")) }
+    var arguments: Text = if is_carried { "survey.csv out {from_old}" } else { "survey.csv out" }
+    if timing is not :before_first_run {
+      save_and_quit(start(arguments, "3 of 6 printed"))
+      arguments = "survey.csv out"
+    }
+
+    running = if timing is :while_open { some(start(arguments, "3 of 6 printed")) } else { none }
+    put_link(name.file, target)
+    (before, led_to) = (all_files(), target_of("out/{name.file}"))
+    is_in_the_way =
+      name.is_always_saved or is_carried or (name is :changes and target is :file_beside)
+
+    if running is none and is_in_the_way {
+      check_refused(arguments, 1, "{name.file} is a link")
+    } else if timing is :before_first_run and name is :changes {
+      check_refused(arguments, 1, "isn't part of a draft")
+    } else {
+      program = running else start(arguments, "3 of 6 printed")
+      press(program, "a", "4 of 6 printed")
+      if way is some(unasked) { stop(program, unasked) } else { program.type_text("qy") }
+      expect program.wait_for_exit(10s) == exit_code_after(way)
+
+      folder = if is_in_the_way { "out/rescued-1" } else { "out" }
+      expect names_if_rescued(program.stderr(), folder)
+      check_cove_resumes(folder, 4)
+      written = file_names.map(file => "{folder}/{file}")
+      for path, contents in before {
+        expect written.has(path) or all_files().get(path) == contents
+      }
+    }
+
+    expect led_to is not none and target_of("out/{name.file}") == led_to
+  })
+}
+
+test "a linked folder and survey are followed, and so are the links in an old folder"
+    with scenarios {
+  with_cove(() => {
+    rename("survey.csv", "cove.csv")
+    link("cove.csv", at: "survey.csv")
+    write_file("elsewhere/mine", "")
+    link("elsewhere", at: "out")
+    program = start("survey.csv out", "3 of 6 printed")
+    press(program, "a", "4 of 6 printed")
+    save_and_quit(program)
+    check_cove_resumes("elsewhere", 4)
+
+    name = each(file_names)
+    rename("elsewhere/{name}", "elsewhere/kept")
+    link("kept", at: "elsewhere/{name}")
+    _ = start("survey.csv new --from out --from-survey survey.csv", "4 of 4 labels")
   })
 }
