@@ -52,6 +52,8 @@ The rest:
 - A draft keeps its options and its survey. Other options, a changed survey file, a damaged draft.json, a second run, or tables in the folder with no draft are refused with exit code 1. For a changed survey, the message names `--from`.
 - A save replaces all of the draft's tables, so edits made to them by hand are lost. One that's cut short may leave no selection.csv until the next save.
 - Every way of saving makes the folder again if it's gone. If the folder has a draft.json other than the one that this run opened or last wrote there, its files are left alone, and all of this draft's are saved in a new folder inside it: `rescued-1`, or the first such number that's free. That counts as saved, with the usual exit code.
+- A save never changes a symbolic link or its target. If a file that it would replace or remove is one, wherever that leads, opening is refused with exit code 1, and the message names it. If the link appears later, every way of saving goes to `rescued-N`, and says why.
+- Those files are draft.json, the draft's tables, the `.NAME.new` that each is first written as, and a changes.csv that's another draft's. Beside a draft that wasn't carried over, a linked changes.csv that leads out of the folder can't be read, and so is left alone. Links to the folder or to a survey are followed, and so are links within OLD_FOLDER.
 - Drafts are told apart by the bytes of draft.json. One that's damaged, or that the program isn't allowed to read, counts as another's. One that this run's failed save left is its own. With no draft.json, any tables in the folder are replaced.
 - If the last save was a rescue, standard error names its folder when the program ends, even if it was made earlier with `w`. A rescue that fails may leave its folder unfinished, and the next one takes a new number.
 - Only the folder that a run opened is closed to a second run. One that's made again can be opened twice, and whichever run saves there second is rescued.

@@ -44,6 +44,8 @@ A save writes `selection.csv` (the printed soundings and their labels), `concern
 
 If the folder is renamed or deleted while it's open, a save makes it again. If another draft has taken its place, that's left alone, and yours is saved in a new folder inside it: `rescued-1`, then `rescued-2` at the next save, and so on. The screen names it, as does standard error when the program ends. To carry on from it, give it as the folder. Two runs that save in the very same instant aren't told apart, and nor is a folder that's exchanged for another in the middle of a save.
 
+A save never changes a symbolic link. If one of the files that it would replace or remove is a link, the draft is refused on opening, with that file's name. If the link appears while the draft is open, saves go to `rescued-N` too. The folder and the survey may be links.
+
 A million soundings open in about a second, whichever way the survey runs, and a decision then takes a tenth of one. Nine million take seven seconds and 1.2 GB. A chart that's far too tall for any paper is slower: 250,000 labels, in a strip 160 m from top to bottom, took ten seconds.
 
 ## Labels in feet

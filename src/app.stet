@@ -4,6 +4,7 @@ import ./concerns { Concern, Spot, flags, misleads }
 import ./draft { Draft, Refusal }
 import ./sketch { Zoom }
 import ./sounding { Sounding, figure }
+import ./storage { Rescue }
 import ./wording
 
 // What came of the last key.
@@ -195,10 +196,10 @@ fn App.replace_draft(edit self, take next: Draft, take outcome: Text) {
   @saving = :changed
 }
 
-pub fn App.mark_saved(edit self, rescued_in: Str?) {
+pub fn App.mark_saved(edit self, rescue: Rescue?) {
   @saving = :saved
-  if rescued_in is some(name) {
-    @notice = :done("Saved in the subfolder {name}, since the folder has another draft.")
+  if rescue is some(Rescue { name, cause }) {
+    @notice = :done("Saved in the subfolder {name}, since {cause}.")
     return
   }
 

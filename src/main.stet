@@ -15,7 +15,7 @@ import ./labels { Scale }
 import ./meters { Meters }
 import ./rules { Rules, Spacing }
 import ./sounding { Sounding }
-import ./storage { Storage }
+import ./storage { Rescue, Storage }
 import ./survey { LineBreaks }
 import ./view
 import ./wording
@@ -174,12 +174,18 @@ fn open(options: Options) -> (Work, io.Lock) {
     // This comes before the lock, so that no folder is made if it's refused.
     app = begin_from(old_draft, soundings, options)
     held = lock(folder.folder)
+    folder.check_for_links(is_carried: true)
     folder.check_is_unused()
     return (Work { app, folder }, held)
   }
 
   held = lock(folder.folder)
+
+  // A link can make a draft look missing or damaged, so that's said first. But only the draft can
+  // tell whether its saves write changes.csv.
+  folder.check_for_links(is_carried: false)
   app = resume_or_begin(soundings, edit folder, options)
+  if app.draft.changes is not none { folder.check_for_links(is_carried: true) }
   (Work { app, folder }, held)
 }
 
@@ -207,9 +213,9 @@ fn run(options: Options) -> ui.Ending {
     }
 
     // Even after a save that she asked for, since the screen may have closed before she read it.
-    if work.folder.rescued_in is some(name) {
+    if work.folder.rescue is some(Rescue { name, cause }) {
       rescue: Path = "{work.folder.folder}/{name}"
-      Log.line("soundings: the folder has another draft, so yours was saved in {rescue.display()}")
+      Log.line("soundings: {cause}, so yours was saved in {rescue.display()}")
     }
 
     ending
@@ -226,6 +232,7 @@ fn main() -> u8 {
         io.report(1, "soundings: can't use the folder: {problem}. {advice}")
       }
       storage.Problem(problem) => io.report(1, "soundings: can't use the folder: {problem}")
+      storage.Obstacle(link) => io.report(1, "soundings: can't use the folder: {link}")
       io.Error(reason) => io.report(1, "soundings: can't use the folder: {reason}")
     }
   }

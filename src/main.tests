@@ -1105,6 +1105,17 @@ test "if a link appears while the draft is open, closing the terminal rescues it
     check_cove_resumes("out/rescued-1", 4)
     for path, contents in before { expect all_files().get(path) == contents }
     expect target_of("out/selection.csv") == "cove.csv".bytes
+    expect program.stderr().contains("selection.csv is a link, so yours was saved in")
+  })
+}
+
+test "w says why it went to a rescue, and goes back once the link is gone" with scenarios {
+  with_cove(() => {
+    program = start("survey.csv out", "3 of 6 printed")
+    link("nowhere", at: "out/concerns.csv")
+    press(program, "w", "Saved in the subfolder rescued-1, since concerns.csv is a link.")
+    main_host().run_function(() => io.remove("out/concerns.csv"))
+    press(program, "w", "Saved the selection")
   })
 }
 

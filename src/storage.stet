@@ -4,6 +4,7 @@ import file_details
 import io
 import json { Json }
 import sha256
+import system
 import ./draft { Choices, Draft, are_alike, choices_settle_a_draft, describes }
 import ./reports
 import ./sounding { Sounding }
@@ -23,8 +24,23 @@ pub type Storage {
   // The digest of the draft.json that this run opened or last wrote in the folder, and of any that
   // a failed save may have put there since.
   own_drafts: List<Text> = [],
-  // The name of the folder inside it that the last save went to, if it had another draft.
-  pub readonly rescued_in: Text? = none,
+  // None unless the last save was a rescue.
+  pub readonly rescue: Rescue? = none,
+}
+
+// A save that went to a new folder of this name, inside the draft's own.
+pub data Rescue { name: Text, cause: Obstacle }
+
+// What a save mustn't replace or remove.
+pub type Obstacle = other_draft | link(name: Text)
+
+pub Obstacle is Shown {
+  fn text(self) -> LogLine {
+    match self {
+      :other_draft => "the folder has another draft"
+      :link(name) => "{system.unquoted_line(name)} is a link"
+    }
+  }
 }
 
 fn digest(contents: [u8]) -> Text { codec.hex(sha256.sha256(contents)) }
@@ -60,6 +76,33 @@ pub fn Storage.load(edit self, soundings: [Sounding]) -> Draft? {
 pub fn Storage.check_is_unused(self) {
   if @has(draft_file) { fail Problem.has_draft }
   if @has_any_table() { fail Problem.other_files }
+}
+
+// Fails if a save would replace or remove a symbolic link.
+pub fn Storage.check_for_links(self, is_carried: Bool) {
+  if @link_in_the_way(is_carried) is some(name) { fail Obstacle.link(name) }
+}
+
+fn Storage.link_in_the_way(self, is_carried: Bool) -> Text? {
+  var names: List<Text> = [draft_file, selection_file, concerns_file]
+  if is_carried { names.push(changes_file) }
+  for name in names + names.map(each => staged(each)) {
+    if @has_link(name) { return name }
+  }
+
+  if @has_link(changes_file) and @has_changes_table() { changes_file } else { none }
+}
+
+// A name that can't even be looked at is left to whatever next reads or replaces it.
+fn Storage.has_link(self, name: Str) -> Bool {
+  found = file_details.metadata(
+    "{@folder}/{name}",
+    follow: false,
+  ) catch io.Error { reason: :denied, .. } {
+    none
+  }
+
+  found?.kind == :link
 }
 
 fn Storage.encode(self, current: Draft) -> Text {
@@ -99,12 +142,15 @@ fn tables_of(current: Draft) -> List<(Str, Text)> {
   tables
 }
 
-// Returns true if this draft has no table of changes, and the folder has another draft's. Any other
-// file of that name may be hers, so it doesn't count.
+// Returns true if this draft has no table of changes, and the folder has another draft's.
 fn Storage.has_stray_changes(self, current: Draft) -> Bool {
-  if current.changes is not none { return false }
+  current.changes is none and @has_changes_table()
+}
+
+// Any other file of that name may be hers, so it doesn't count. Nor does a link that leads to none.
+fn Storage.has_changes_table(self) -> Bool {
   contents = io.read("{@folder}/{changes_file}") catch e {
-    if e.reason is :missing | :denied | :is_folder { return false }
+    if e.reason is :missing | :denied | :is_folder | :not_folder | :invalid { return false }
     fail e
   }
 
@@ -121,17 +167,17 @@ pub fn Storage.has_tables_of(self, current: Draft) -> Bool {
   }
 }
 
-// Saves in the folder, or in a new one inside it if another draft has taken this one's place. The
-// lock doesn't prevent that, since it goes with a folder that's renamed.
+// Saves in the folder, or in a new one inside it if a link or another draft has taken this one's
+// place. The lock doesn't prevent another draft, since it goes with a folder that's renamed.
 pub fn Storage.save(edit self, current: Draft) {
   text = @encode(current)
   files = [(draft_file, text)] + tables_of(current)
-  occupant = @occupant()
-  if occupant is :other_draft {
+  occupant = @occupant(is_carried: current.changes is not none)
+  if occupant is :obstacle(cause) {
     name = @make_rescue_folder()
     stage_files("{@folder}/{name}", files)
     replace_files("{@folder}/{name}", files)
-    @rescued_in = name
+    @rescue = Rescue { name, cause }
     return
   }
 
@@ -143,21 +189,22 @@ pub fn Storage.save(edit self, current: Draft) {
   written = digest(text)
   @own_drafts.push(written)
   replace_files(@folder, files)
-  (@own_drafts, @rescued_in) = ([written], none)
+  (@own_drafts, @rescue) = ([written], none)
 }
 
-type Occupant = no_draft | own_draft | other_draft
+type Occupant = no_draft | own_draft | obstacle(Obstacle)
 
-fn Storage.occupant(self) -> Occupant {
+fn Storage.occupant(self, is_carried: Bool) -> Occupant {
+  if @link_in_the_way(is_carried) is some(name) { return :obstacle(:link(name)) }
   contents = io.read("{@folder}/{draft_file}") catch e {
     match e.reason {
       :missing => return :no_draft
-      :denied | :is_folder => return :other_draft
+      :denied | :is_folder => return :obstacle(:other_draft)
       else => fail e
     }
   }
 
-  if @own_drafts.has(digest(contents)) { :own_draft } else { :other_draft }
+  if @own_drafts.has(digest(contents)) { :own_draft } else { :obstacle(:other_draft) }
 }
 
 // Returns its name.
@@ -174,11 +221,14 @@ fn Storage.make_rescue_folder(self) -> Text {
   }
 }
 
+// Returns the name that a file is written under, before it takes its own.
+fn staged(name: Str) -> Text { ".{name}.new" }
+
 // All of the writing comes first, so that a full disk leaves the last save as it was.
 fn stage_files(folder: Path, files: [(Str, Text)]) {
   for (name, text) in files {
-    io.remove("{folder}/.{name}.new")
-    io.stage("{folder}/{name}", text, at: "{folder}/.{name}.new")
+    io.remove("{folder}/{staged(name)}")
+    io.stage("{folder}/{name}", text, at: "{folder}/{staged(name)}")
   }
 }
 
@@ -186,5 +236,5 @@ fn stage_files(folder: Path, files: [(Str, Text)]) {
 // come back, and is never there beside a table of another draft.
 fn replace_files(folder: Path, files: [(Str, Text)]) {
   io.remove("{folder}/{selection_file}")
-  for (name, _) in files { io.rename("{folder}/.{name}.new", "{folder}/{name}") }
+  for (name, _) in files { io.rename("{folder}/{staged(name)}", "{folder}/{name}") }
 }

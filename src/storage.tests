@@ -176,9 +176,9 @@ test "a rescue that fails at any point leaves the other draft alone, and can be 
   calls = each(0..=most_calls)
   is_met = save_with_fault(edit folder, second_draft(), calls)
   expect if calls == 0 { is_met } else { calls < most_calls or not is_met }
-  if folder.rescued_in is none { folder.save(second_draft()) }
+  if folder.rescue is none { folder.save(second_draft()) }
 
-  name = folder.rescued_in else panic("it was rescued")
+  name = folder.rescue?.name else panic("it was rescued")
   expect loaded("out/{name}") == second_draft().choices()
   expect io.read("out/{name}/{selection_file}") == reports.selection_table(second_draft())
   for path, contents in others { expect Fs.files.get(path) == contents }
@@ -192,7 +192,7 @@ test "a draft.json that can't be read is left alone" {
     Fs.denied = ["out/draft.json"]
   }
 
-  expect after_saving(first_draft()).rescued_in == "rescued-1"
+  expect after_saving(first_draft()).rescue?.name == "rescued-1"
   expect io.list_names("out") == ["draft.json", "rescued-1"]
 }
 

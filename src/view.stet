@@ -79,7 +79,7 @@ fn save(edit app: App, edit folder: Storage) {
   }
 
   folder.save(app.draft.value) catch e { return app.mark_not_saved("{e.reason}") }
-  app.mark_saved(folder.rescued_in)
+  app.mark_saved(folder.rescue)
 }
 
 fn header(app: App) {
