@@ -7,6 +7,7 @@ import extra/tui
 import server/scenarios {
   HostProcess, becomes_true, main_host, read_file, run_command, start_command, write_file,
 }
+import ./samples { with_full_digits }
 
 // At the usual scale, the 5 is omitted, and is nearest to the 9.
 const slope = "x,y,depth\n0,0,2\n0,90,5\n0,130,9\n"
@@ -1214,5 +1215,38 @@ test "a linked folder and survey are followed, and so are the links in an old fo
     rename("elsewhere/{name}", "elsewhere/kept")
     link("kept", at: "elsewhere/{name}")
     _ = start("survey.csv new --from out --from-survey survey.csv", "4 of 4 labels")
+  })
+}
+
+const harbor: [u8] = embed "../samples/harbor.csv"
+
+test "the harbor keeps its labels when it's rewritten with full floating-point digits"
+    with scenarios {
+  with_survey(() => {
+    write_file("old.csv", harbor)
+    save_and_quit(start("old.csv old", "41 of 3,750 printed"))
+
+    var rewritten = "x,y,depth\n"
+    for row in harbor.utf8_lossy().lines()[1..] {
+      rewritten.add(row.split(',').map(cell => with_full_digits(cell)).join(",") + "\n")
+    }
+
+    carry(rewritten, "41 of 41 labels")
+    expect not changes_in("new").is_empty()
+    for row in changes_in("new") {
+      [_, _, _, depth, _, old_depth, "changed", ""] = row.split(',').list() else panic("{row}")
+      expect meters.parse(depth) == meters.parse(old_depth).map(before => before - 1)
+    }
+  })
+}
+
+test "a position is rounded to the nearest millionth first, and a depth isn't" with scenarios {
+  with_survey(() => {
+    write_file(
+      "survey.csv",
+      "x,y,depth\n0.0009994,-0.0000005,4.9999999\n500.0009995,-0.0000006,5\n",
+    )
+    save_and_quit(start("survey.csv out", "2 of 2 printed"))
+    expect rows_in("out", "selection.csv") == ["2,0,0,4.999,4.9", "3,500.001,-0.001,5,5.0"]
   })
 }

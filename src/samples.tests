@@ -1,4 +1,5 @@
 // Soundings for tests. At 1:10,000 a character covers 15 by 30 m.
+import printf
 import ./meters { Meters }
 import ./rules { Rules }
 import ./sounding { Sounding }
@@ -49,3 +50,10 @@ pub fn seabed_with(rocks: [(Int, Int, Meters)]) -> List<Sounding> {
 
   soundings
 }
+
+// Returns a number as a tool that reads it into a float and prints it with %.18e would.
+pub fn with_full_digits(number: Str) -> Text {
+  printf.format_double(number.to_float() else panic("it's a number"), 'e', 18)
+}
+
+expect with_full_digits("40.3") == "4.029999999999999716e+01"
