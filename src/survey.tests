@@ -1,3 +1,5 @@
+import ./samples { with_full_digits }
+
 test "columns are found by name, and lines are counted as an editor counts them" {
   soundings = parse("\u{feff}Depth, boat, Y, X\r\n4.25,Tern, 20 ,10\r\n\r\n-0.5,Tern,-2,1.5\r\n")
   expect soundings == [
@@ -135,3 +137,36 @@ test "whatever the remarks are, every row is read, or the first that can't be is
     expect outcome == "{remarks.size + 1} soundings"
   }
 }
+
+type SixPlaces = Decimal(6)
+type NinePlaces = Decimal(9)
+
+fn place_of(number: Str) -> (Int, Int) {
+  read = parse("x,y,depth\n{number},{number},5\n")[0]
+  (read.x, read.y)
+}
+
+test "a position with up to six decimals is the same place with full floating-point digits" (
+  millimeters: Coordinate,
+) {
+  // Those at a millimeter's edge, or next to it, are the ones that could cross it.
+  micrometers = millimeters * 1000 + each(0, 1, 500, 999)
+  number = SixPlaces.units(micrometers).text()
+  expect place_of(number) == (millimeters, millimeters)
+  expect place_of(with_full_digits(number)) == (millimeters, millimeters)
+}
+
+test "a position reaches a millimeter from half a millionth below it" (millimeters: Depth) {
+  (nanometers_below, is_reached) =
+    each((1, true), (499, true), (500, true), (501, false), (1000, false))
+  nanometers = millimeters * 1_000_000 - nanometers_below
+  number = each(NinePlaces.units(nanometers).text(), "{nanometers}e-9")
+  expected = if is_reached { millimeters } else { millimeters - 1 }
+  expect place_of(number) == (expected, expected)
+}
+
+// A position that's too far out for so many places is still a number.
+expect parse("x,y,depth\n{each("1e13", "-9999999999999.00001")},2,3\n") fails Problem.out_of_range(
+  2,
+  "x",
+)
