@@ -20,6 +20,7 @@
 14. A label in feet is less than a foot from the measured depth.
 15. A draft that I never switch saves the same tables as it did before there were feet.
 16. No row of the survey that I'm charting is skipped without my being told.
+17. A position with up to six decimals is the same place when it's rewritten with full floating-point digits.
 
 ## Other rules
 The owner has settled these:
@@ -36,7 +37,7 @@ The owner has settled these:
 
 The rest:
 - In meters, labels are rounded down to tenths of a meter in less than 21 m of water, to halves in less than 31 m, and otherwise to whole meters. A drying height is printed with a minus sign.
-- Positions and depths are kept to the millimeter, and further places are rounded down.
+- Positions and depths are kept to the millimeter, and further places are rounded down. A position is first rounded to the nearest millionth of a meter, with halves going to the greater number. That goes for `--from-survey` too, and for a draft that was saved when positions were only rounded down. If two of its labels then overlap, it's refused as damaged.
 - One bad row refuses the whole survey, as does a depth outside -9,000 to 12,000 m. So does a second column named x, y or depth. Other columns are ignored, and needn't be UTF-8.
 - A cell with a line break in it (LF or CR) makes a bad row, in any column, even in the header, and even in a survey that already has a draft. The exit code is 1, no file or folder is made, and the message gives the line where that row begins. Only `--from-survey` may have such cells.
 - A depth that comes to -999 or 9999 m is a bad row, even in a survey that already has a draft. The exit code is 1, and the message gives the line and says that it looks like a "no data" mark. Those values are fine as x or y.

@@ -12,6 +12,8 @@ Thins a dense depth survey into readable chart numbers. It makes a first selecti
 
 The survey is a CSV file with the columns `x`, `y` and `depth`, in meters. x runs east and y north, so project latitudes and longitudes first. Depth is positive downward, and a drying height is negative. The draft is saved in the folder, and the same command carries on from it.
 
+Lengths are kept to the millimeter. x and y are rounded to the nearest millionth of a meter, with halves going to the greater number, and then down to the millimeter. So a position with up to six decimals is the same place when a tool rewrites it with full floating-point digits, as 40.3 is as `4.029999999999999716e+01`. A depth is only rounded down, so that one would be 40.299. A draft that's already saved resumes with its positions read this way, and is refused as damaged if two of its labels then overlap.
+
 **No cell may have a line break in it,** even in quotes or in the header, since two ditto marks (`"`) would then hide the rows between them. Such a survey is refused, with the line where that row begins, even if it already has a draft. It's still accepted as `--from-survey`, so mend a copy and carry the draft over to that.
 
 **Check the survey first.** A depth of -999 or 9999 is refused as a "no data" mark, with its line. These other mistakes can't be told from a good survey, so they're taken as they stand, with no warning:
@@ -108,7 +110,7 @@ These rules lean on a few things that are only tested:
 - That a saved draft is accepted when you resume it.
 
 ## What's only tested
-- Reading the survey, rounding it down to the millimeter, and what's said of a bad row.
+- Reading the survey, rounding it to the millimeter, and what's said of a bad row. That no row is skipped is tried with generated stray quotes, and that a position stays put with generated ones that are rewritten as floats.
 - selection.csv and concerns.csv. Every cell is compared with a plain model (src/model.tests), after generated decisions and under several scales and tolerances.
 - Which decisions are accepted, which labels a swap drops, which ones switching back prints again, undo, the order of the queue, and that it flags nothing else as a hidden shallow. These use the same model.
 - What carrying over prints, crowds and refers, how it pairs off soundings that share a place, whether any sounding matches, and every cell of changes.csv. These are compared with another plain model (src/carrying_model.tests), after generated decisions and corrections.

@@ -4,21 +4,36 @@ pub type Meters = Decimal(3)
 
 // Returns the millimeters in a number of meters. Further places are rounded down, which for a
 // depth is toward shallower water.
-pub fn parse(text: Str) -> Int? {
-  if Meters.read(text) is some(exact) { return exact.units }
+pub fn parse(text: Str) -> Int? { rounded_down<Meters>(text) }
+
+// The seventh place is all that it takes to round to six, if halves go to the greater number.
+type SevenPlaces = Decimal(7)
+
+// The same for an x or a y, but that's first rounded to the nearest millionth of a meter, so that
+// 40.3 is still itself after a float has made it 40.29999999999999716.
+pub fn parse_position(text: Str) -> Int? {
+  // A number that's too large for so many places is far from any place on Earth.
+  fine = rounded_down<SevenPlaces>(text) else return parse(text)
+  micrometers = fine.floor_div(10) + if fine.floor_mod(10) >= 5 { 1 } else { 0 }
+  micrometers.floor_div(1000)
+}
+
+// Returns a number in the units of D's last place.
+fn rounded_down<D: Decimal>(text: Str) -> Int? {
+  if D.read(text) is some(exact) { return exact.units }
   end = text.bytes.find_where(b => b is 'e' | 'E') else text.size
   exponent = if end == text.size { 0 } else { try i32.of(try text[end + 1..].to_int()) }
   point = text[..end].find('.') else end - 1
 
-  // The digits below a millimeter become zeros, and `read` is left to judge the rest.
-  var cut = copy text.bytes, further = end - point - 1 - exponent - Meters.places
+  // The digits below that place become zeros, and `read` is left to judge the rest.
+  var cut = copy text.bytes, further = end - point - 1 - exponent - D.places
   for at in reverse 0..end {
     if further <= 0 { break }
     if cut[at].is_digit() { (cut[at], further) = ('0', further - 1) }
   }
 
   // `read` takes trailing zeros, so what's cut off here is never zero.
-  rounded = try Meters.read(try cut.utf8())
+  rounded = try D.read(try cut.utf8())
   rounded.units.checked_sub(if text.starts_with("-") { 1 } else { 0 })
 }
 

@@ -62,9 +62,12 @@ fn parse_rows(text: Str, line_breaks: LineBreaks) -> List<Sounding> {
       fail Problem.not_csv(csv.ParseError { line, kind: :wrong_cell_count })
     }
 
-    x = Coordinate.of(length_in(rows, east)) else fail Problem.out_of_range(line, "x")
-    y = Coordinate.of(length_in(rows, north)) else fail Problem.out_of_range(line, "y")
-    depth = Depth.of(length_in(rows, down)) else fail Problem.out_of_range(line, "depth")
+    x = Coordinate.of(length_in(rows, east, meters.parse_position))
+      else fail Problem.out_of_range(line, "x")
+    y = Coordinate.of(length_in(rows, north, meters.parse_position))
+      else fail Problem.out_of_range(line, "y")
+    depth =
+      Depth.of(length_in(rows, down, meters.parse)) else fail Problem.out_of_range(line, "depth")
     if no_data_marks.has(depth) { fail Problem.no_data_mark(line) }
     soundings.push(Sounding { line, x, y, depth })
   }
@@ -97,9 +100,9 @@ fn column_of(names: [Text], name: Str) -> Column {
   Column { name, position }
 }
 
-fn length_in(rows: csv.Reader, column: Column) -> Int {
+fn length_in(rows: csv.Reader, column: Column, read: fn(Str) -> Int?) -> Int {
   cell = rows.row[column.position]
-  meters.parse(cell.trim()) else fail Problem.not_a_number(rows.line, column.name)
+  read(cell.trim()) else fail Problem.not_a_number(rows.line, column.name)
 }
 
 // True of what `parse` returns, though that's only tested, since csv claims nothing of its lines.
