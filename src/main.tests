@@ -577,7 +577,7 @@ fn Watch.play(edit self, event: Event, other_draft: [Text?]) {
       rename("out", "./old-{@moves}")
     }
     :moved_back => if @moves > 0 {
-      main_host().run_function(() => io.remove_tree("out"))
+      remove_tree("out")
       rename("./old-{@moves}", "out")
       @moves -= 1
     }
@@ -1248,5 +1248,36 @@ test "a position is rounded to the nearest millionth first, and a depth isn't" w
     )
     save_and_quit(start("survey.csv out", "2 of 2 printed"))
     expect rows_in("out", "selection.csv") == ["2,0,0,4.999,4.9", "3,500.001,-0.001,5,5.0"]
+  })
+}
+
+fn remove_tree(path: Path) { main_host().run_function(() => io.remove_tree(path)) }
+
+const saving_question = "Save the draft before quitting?"
+
+test "leaving saves the draft again if its folder was deleted after the last save" with scenarios {
+  with_cove(() => {
+    program = start("survey.csv out", "3 of 6 printed")
+    press(program, "aw", "Saved")
+    remove_tree("out")
+    if each(true, false) {
+      press(program, "q", saving_question)
+      program.type_text("y")
+      expect program.wait_for_exit(10s) == 0
+    } else {
+      stop(program, :ctrl_c)
+      expect program.wait_for_exit(10s) == 130
+    }
+
+    check_cove_resumes("out", 4)
+  })
+}
+
+test "q asks nothing if the folder was left alone" with scenarios {
+  with_cove(() => {
+    program = start("survey.csv out", "3 of 6 printed")
+    press(program, "a", "4 of 6 printed")
+    save_and_quit(program)
+    check_cove_resumes("out", 4)
   })
 }
