@@ -528,6 +528,7 @@ type Event =
   | first_save_put_back
   | table_edited
   | rescue_name_taken
+  | latest_save_removed
 
 fn all_files() -> Map<Text, List<u8>> { main_host().edit_disk(disk => copy disk.files) }
 
@@ -536,6 +537,8 @@ type Watch {
   program: HostProcess,
   // What the run has opened and written as out/draft.json, in order.
   drafts: List<Text>,
+  // The draft.json that it last saved or else opened, which may be a rescue's, and what that held.
+  latest: (Text, Text)?,
   notes: Size = 0,
   moves: Size = 0,
 }
@@ -563,6 +566,7 @@ fn Watch.check_save(edit self, save: fn(HostProcess)) -> Text {
   [some(draft), some(selection), some(listed)] = saved_files(folder) else panic("a file is missing")
   expect draft.contains(note) and listed.contains(note) and selection.ends_with("\n2,0,0,2,2.0\n")
   if folder == "out" { @drafts.push(draft) }
+  @latest = ("{folder}/draft.json", draft)
   folder
 }
 
@@ -589,6 +593,7 @@ fn Watch.play(edit self, event: Event, other_draft: [Text?]) {
     :first_save_put_back => if @drafts.first() is some(text) { write_file("out/draft.json", text) }
     :table_edited => write_file("out/selection.csv", "mine")
     :rescue_name_taken => if not has_name("out/rescued-2") { write_file("out/rescued-2", "mine") }
+    :latest_save_removed => if @latest is some((path, _)) { scenarios.remove_file(path) }
   }
 }
 
@@ -610,26 +615,33 @@ fn exit_code_after(way: Stop?) -> Int {
   }
 }
 
+// Opens a new draft, or one with no tables whose note is "by hand", and lets the events happen.
+fn watch_amid(events: [Event], is_resumed: Bool) -> Watch {
+  other = open_and_refer("other")
+  other.type_text("qy")
+  expect other.wait_for_exit(5s) == 0
+  other_draft = saved_files()
+
+  rename("out", "elsewhere")
+  opened = (other_draft[0] else panic("it was saved")).replace("\"other\"", " \"by hand\" ")
+  if is_resumed { write_file("out/draft.json", opened) }
+  var watch = Watch {
+    program: start("survey.csv out", "1 of 3 printed"),
+    drafts: if is_resumed { [opened] } else { [] },
+    latest: if is_resumed { ("out/draft.json", opened) } else { none },
+  }
+
+  for event in events.first_items(10) { watch.play(event, other_draft) }
+  watch
+}
+
 test "whatever happens to the folder, a save can be resumed, and replaces no draft but its own" (
   is_resumed: Bool,
   events: List<Event>,
   way: Stop?,
 ) with scenarios {
   with_rocks(() => {
-    other = open_and_refer("other")
-    other.type_text("qy")
-    expect other.wait_for_exit(5s) == 0
-    other_draft = saved_files()
-
-    rename("out", "elsewhere")
-    opened = (other_draft[0] else panic("it was saved")).replace("\"other\"", " \"by hand\" ")
-    if is_resumed { write_file("out/draft.json", opened) }
-    var watch = Watch {
-      program: start("survey.csv out", "1 of 3 printed"),
-      drafts: if is_resumed { [opened] } else { [] },
-    }
-
-    for event in events.first_items(10) { watch.play(event, other_draft) }
+    var watch = watch_amid(events, is_resumed)
     folder = watch.check_save(program => {
       if way is some(unasked) { stop(program, unasked) } else { program.type_text("qy") }
       expect program.wait_for_exit(10s) == exit_code_after(way)
@@ -637,6 +649,34 @@ test "whatever happens to the folder, a save can be resumed, and replaces no dra
 
     expect names_if_rescued(watch.program.stderr(), folder)
     check_resumes(folder, "note {watch.notes}.")
+  })
+}
+
+test "with no new decision, leaving saves just if the latest draft.json isn't as it was left" (
+  is_resumed: Bool,
+  events: List<Event>,
+  way: Stop?,
+) with scenarios {
+  with_rocks(() => {
+    watch = watch_amid(events, is_resumed)
+    is_gone = watch.latest is some((path, text)) and read_file(path) != text
+    (folder, before) = (watch.next_folder(), all_files())
+    if way is some(unasked) {
+      stop(watch.program, unasked)
+    } else if is_gone or watch.notes == 0 {
+      press(watch.program, "q", saving_question)
+      watch.program.type_text(if is_gone { "y" } else { "d" })
+    } else {
+      watch.program.type_text("q")
+    }
+
+    expect watch.program.wait_for_exit(10s) == exit_code_after(way)
+    if is_gone {
+      expect names_if_rescued(watch.program.stderr(), folder)
+      check_resumes(folder, if watch.notes == 0 { "by hand" } else { "note {watch.notes}." })
+    } else {
+      expect all_files() == before
+    }
   })
 }
 
@@ -1279,5 +1319,17 @@ test "q asks nothing if the folder was left alone" with scenarios {
     press(program, "a", "4 of 6 printed")
     save_and_quit(program)
     check_cove_resumes("out", 4)
+  })
+}
+
+// Its bytes can still be read, but the draft couldn't be resumed.
+test "a draft.json that has become a link counts as gone" with scenarios {
+  with_cove(() => {
+    program = start("survey.csv out", "3 of 6 printed")
+    press(program, "aw", "Saved")
+    put_link("draft.json", each(Target.all))
+    stop(program, :closed_terminal)
+    expect program.wait_for_exit(10s) == 130
+    check_cove_resumes("out/rescued-1", 4)
   })
 }
