@@ -21,6 +21,7 @@
 15. A draft that I never switch saves the same tables as it did before there were feet.
 16. No row of the survey that I'm charting is skipped without my being told.
 17. A position with up to six decimals is the same place when it's rewritten with full floating-point digits.
+18. However I leave, my decisions can be resumed, unless I discarded them or was told that they weren't saved.
 
 ## Other rules
 The owner has settled these:
@@ -58,7 +59,7 @@ The rest:
 - Drafts are told apart by the bytes of draft.json. One that's damaged, or that the program isn't allowed to read, counts as another's. One that this run's failed save left is its own. With no draft.json, any tables in the folder are replaced.
 - If the last save was a rescue, standard error names its folder when the program ends, even if it was made earlier with `w`. A rescue that fails may leave its folder unfinished, and the next one takes a new number.
 - Only the folder that a run opened is closed to a second run. One that's made again can be opened twice, and whichever run saves there second is rescued.
-- Quitting doesn't look at the folder. If it's renamed after a save, the decisions are under its new name.
+- Every way of leaving checks that the draft.json which this run last saved, or else resumed, is still there with the same bytes. After a rescue, that's the one in the rescue's folder. If it isn't, even if the folder was only renamed, the draft counts as having unsaved decisions until it's next saved, and `q` says why it's asking. One that can't be read, or that has become a link, counts as gone. The tables aren't checked.
 - A resumed draft shows as not saved if any table isn't just what it would write, as after an edit by hand or with a draft.json from a backup. Quitting then offers to save.
 
 Labels in feet, with `f`:

@@ -46,6 +46,8 @@ A save writes `selection.csv` (the printed soundings and their labels), `concern
 
 If the folder is renamed or deleted while it's open, a save makes it again. If another draft has taken its place, that's left alone, and yours is saved in a new folder inside it: `rescued-1`, then `rescued-2` at the next save, and so on. The screen names it, as does standard error when the program ends. To carry on from it, give it as the folder. Two runs that save in the very same instant aren't told apart, and nor is a folder that's exchanged for another in the middle of a save.
 
+When you leave, the program checks that the draft.json which it last saved or resumed is still there, unchanged. If it isn't, even if the folder was only renamed, `q` asks whether to save, and Ctrl-C or a closed terminal saves it again.
+
 A save never changes a symbolic link. If one of the files that it would replace or remove is a link, the draft is refused on opening, with that file's name. If the link appears while the draft is open, saves go to `rescued-N` too. The folder and the survey may be links.
 
 A million soundings open in about a second, whichever way the survey runs, and a decision then takes a tenth of one. Nine million take seven seconds and 1.2 GB. A chart that's far too tall for any paper is slower: 250,000 labels, in a strip 160 m from top to bottom, took ten seconds.
@@ -120,6 +122,8 @@ These rules lean on a few things that are only tested:
 - The spacing of the first selection, and finding shoals and crowded spots.
 - That each key does what it says, that the arrows bring every concern onto the screen, that its sentences are shown whole, and the map.
 - That Ctrl-C, a signal or a closed terminal saves the decisions, even if another follows.
+- That leaving saves again just if the latest draft.json is gone or changed. This is tried after generated saves, moves, edits and other drafts, with every way of leaving.
+- That a link in a save's way refuses the draft or brings a rescue, and is left alone. This is tried with generated names and targets.
 - That a resumed draft is called saved only if the folder has its own tables.
 - That a save replaces no draft but the run's own, and can be resumed from. This is tried after generated moves, edits and other drafts, with every way of saving, and after a failure at each step of a save.
 - Writing and reading the folder's files. `stet test --thorough` tries every single fault that the simulator has for a small save, and a kill, a power cut, a failing disk and a signal at each of its steps in the whole program. It doesn't try every combination of faults.

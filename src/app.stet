@@ -212,3 +212,9 @@ pub fn App.mark_not_saved(edit self, reason: Str) {
   if @saving is :saved { @saving = :unwritten }
   @notice = :refused("Not saved: {reason}")
 }
+
+// The decisions that were saved are at risk again.
+pub fn App.mark_lost(edit self) {
+  @saving = :changed
+  @notice = :refused("The saved draft has been moved, changed or deleted.")
+}

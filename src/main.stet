@@ -206,7 +206,7 @@ fn run(options: Options) -> ui.Ending {
     if received is some(signal) { Signals.exit_with_signal(signal) }
 
     // She wasn't asked, and a closed window shouldn't cost her the day's decisions.
-    if ending is :interrupted and work.app.saving is :changed {
+    if ending is :interrupted and (work.app.saving is :changed or work.folder.has_lost_draft()) {
       work.folder.save(work.app.draft.value) catch e {
         fail Failure { message: "can't save the draft: {e}" }
       }

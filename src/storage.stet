@@ -24,6 +24,8 @@ pub type Storage {
   // The digest of the draft.json that this run opened or last wrote in the folder, and of any that
   // a failed save may have put there since.
   own_drafts: List<Text> = [],
+  // The digest of the one that it last saved, even in a rescue, or else opened.
+  latest_draft: Text? = none,
   // None unless the last save was a rescue.
   pub readonly rescue: Rescue? = none,
 }
@@ -68,7 +70,8 @@ pub fn Storage.load(edit self, soundings: [Sounding]) -> Draft? {
   }
 
   opened = @decode(contents, soundings)
-  @own_drafts = [digest(contents)]
+  found = digest(contents)
+  (@own_drafts, @latest_draft) = ([found], found)
   opened
 }
 
@@ -87,20 +90,15 @@ fn Storage.link_in_the_way(self, is_carried: Bool) -> Text? {
   var names: List<Text> = [draft_file, selection_file, concerns_file]
   if is_carried { names.push(changes_file) }
   for name in names + names.map(each => staged(each)) {
-    if @has_link(name) { return name }
+    if is_link("{@folder}/{name}") { return name }
   }
 
-  if @has_link(changes_file) and @has_changes_table() { changes_file } else { none }
+  if is_link("{@folder}/{changes_file}") and @has_changes_table() { changes_file } else { none }
 }
 
 // A name that can't even be looked at is left to whatever next reads or replaces it.
-fn Storage.has_link(self, name: Str) -> Bool {
-  found = file_details.metadata(
-    "{@folder}/{name}",
-    follow: false,
-  ) catch io.Error { reason: :denied, .. } {
-    none
-  }
+fn is_link(path: Path) -> Bool {
+  found = file_details.metadata(path, follow: false) catch io.Error { reason: :denied, .. } { none }
 
   found?.kind == :link
 }
@@ -171,13 +169,14 @@ pub fn Storage.has_tables_of(self, current: Draft) -> Bool {
 // place. The lock doesn't prevent another draft, since it goes with a folder that's renamed.
 pub fn Storage.save(edit self, current: Draft) {
   text = @encode(current)
+  written = digest(text)
   files = [(draft_file, text)] + tables_of(current)
   occupant = @occupant(is_carried: current.changes is not none)
   if occupant is :obstacle(cause) {
     name = @make_rescue_folder()
     stage_files("{@folder}/{name}", files)
     replace_files("{@folder}/{name}", files)
-    @rescue = Rescue { name, cause }
+    (@latest_draft, @rescue) = (written, Rescue { name, cause })
     return
   }
 
@@ -186,10 +185,18 @@ pub fn Storage.save(edit self, current: Draft) {
   if @has_stray_changes(current) { io.remove("{@folder}/{changes_file}") }
 
   // A failure from here on may leave either draft.json.
-  written = digest(text)
   @own_drafts.push(written)
   replace_files(@folder, files)
-  (@own_drafts, @rescue) = ([written], none)
+  (@own_drafts, @latest_draft, @rescue) = ([written], written, none)
+}
+
+// Returns true if this run has saved or opened a draft.json, and can't find the latest as it was.
+// A link in its place doesn't count, since that couldn't be resumed.
+pub fn Storage.has_lost_draft(self) -> Bool {
+  expected = @latest_draft else return false
+  folder: Path = if @rescue is some(rescue) { "{@folder}/{rescue.name}" } else { @folder }
+  path: Path = "{folder}/{draft_file}"
+  (is_link(path) or digest(io.read(path)) != expected) catch _ { true }
 }
 
 type Occupant = no_draft | own_draft | obstacle(Obstacle)

@@ -68,9 +68,15 @@ fn handle_keys(edit app: App, edit folder: Storage) {
   if ui.is_pressed(:char('+')) or ui.is_pressed(:char('=')) { app.zoom_in() }
   if ui.is_pressed(:char('-')) { app.zoom_out() }
   if ui.is_pressed(:char('w')) { save(edit app, edit folder) }
-  if ui.is_pressed(:char('q')) {
-    if app.saving is :saved { ui.quit() } else { app.is_asking_to_save = true }
-  }
+  if ui.is_pressed(:char('q')) { quit_or_ask(edit app, folder) }
+}
+
+fn quit_or_ask(edit app: App, folder: Storage) {
+  // It quits unasked only if the saved draft has just been found.
+  claim before ui.quit() { last Storage.has_lost_draft returned false }
+
+  if folder.has_lost_draft() { app.mark_lost() }
+  if app.saving is :saved { ui.quit() } else { app.is_asking_to_save = true }
 }
 
 fn save(edit app: App, edit folder: Storage) {

@@ -305,6 +305,20 @@ test "a save that fails is offered again at quitting, even with no new decision"
   }
 }
 
+test "q says when the saved draft is gone, and it shows as not saved until it's saved again" {
+  var app = bay(), session = ui.Session.new((80, 24)), folder = Storage.new(".", "")
+  session.send_keys("w")
+  _ = render_with(edit session, edit app, edit folder)
+  io.remove("draft.json")
+  session.send_keys("q")
+  screen = render_with(edit session, edit app, edit folder)
+  expect screen.contains("has been moved, changed or deleted") and screen.contains("not saved")
+
+  session.send_keys("\x1bwq", uses_alt: false)
+  _ = render_with(edit session, edit app, edit folder)
+  expect session.has_quit()
+}
+
 // Returns the screen's text as if it had no line breaks.
 fn unwrapped(screen: Str) -> Text { screen.words().list().join(" ") }
 
