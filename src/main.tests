@@ -1333,3 +1333,19 @@ test "a draft.json that has become a link counts as gone" with scenarios {
     check_cove_resumes("out/rescued-1", 4)
   })
 }
+
+test "at 60 columns, the harbor's counts, scale and tolerance are whole" with scenarios {
+  with_survey(() => {
+    write_file("survey.csv", harbor)
+    program = start("survey.csv out", "41 of 3,750 printed")
+    drawn = program.terminal_output().size
+    program.resize(60, 24)
+    expect becomes_true(5s, () => program.terminal_output().size > drawn)
+
+    var pane = tui.Pane.new(60, 24, 0)
+    _ = pane.push(program.terminal_output().bytes[drawn..])
+    for part in ["26 open, 0 referred", "41 of 3,750 printed", "1:10,000", "tolerance 0.5 m"] {
+      expect pane.frame(0).text().contains(part)
+    }
+  })
+}

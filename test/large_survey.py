@@ -116,6 +116,15 @@ assert run.wait() == -signal.SIGTERM
 assert Path("out/selection.csv").read_text() != saved
 check_tables()
 
+# The counts of so large a survey leave no room for the tolerance on the top row.
+os.rename("out", "aside")
+run = Run("--tolerance", "0.55")
+run.press(b"", b"quit")
+os.write(run.keyboard, b"qd")
+assert run.wait() == 0
+assert b"of 1,000,000 printed" in run.shown and b"tolerance 0.55 m" in run.shown, run.shown[:400]
+os.rename("aside", "out")
+
 os.rename("survey.csv", "old.csv")
 os.rename("out", "old")
 Path("survey.csv").write_text("x,y,depth\n" + "".join(corrected_rows()))

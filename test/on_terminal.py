@@ -20,7 +20,7 @@ class Run:
 
     def press(self, keys, expected):
         """Ctrl-L follows the keys, so that the whole screen is sent and not just its changes.
-        Returns how many seconds it took."""
+        Returns how many seconds it took, and keeps what was sent in `shown`."""
         started, output = time.monotonic(), b""
         if keys:
             os.write(self.keyboard, keys + b"\x0c")
@@ -29,6 +29,7 @@ class Run:
                 self.program.kill()
                 sys.exit(f"it didn't show {expected} after {keys}: {output[-3000:]}")
             output += os.read(self.keyboard, 65536)
+        self.shown = output
         seconds = time.monotonic() - started
         print(f"{keys}: {seconds:.2f} s")
         return seconds
