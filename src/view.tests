@@ -6,7 +6,7 @@ import ./draft { Draft }
 import ./model { Model, compare }
 import ./reports
 import ./rules { Rules }
-import ./samples { Point, Setup, deep_survey_of, sounding_at, survey_of }
+import ./samples { Point, Setup, deep_survey_of, seabed_with, sounding_at, survey_of }
 import ./sounding { Sounding }
 
 with Fs, Disk, FileInfo, FileControl = FakeDisk.new()
@@ -369,4 +369,46 @@ test "every sentence about a sounding is shown whole" (
 test "a very long note leaves room for the map, the notice and the keys" {
   screen = screen_after("r{"wreck ".repeat(200)}\rpk")
   expect screen.contains("[5.0]") and screen.contains("already been") and screen.contains("u undo")
+}
+
+type ScreenColumns = Int where 1 <= it <= 100
+type ScreenRows = Int where 1 <= it <= 30
+
+test "the counts, the scale and the tolerance are whole, or on a small screen may be left out" (
+  rules: Rules,
+  columns: ScreenColumns,
+  rows: ScreenRows,
+) {
+  soundings = each(bay().draft.chart.survey.value, seabed_with([(100, 100, 2), (140, 100, 3)]))
+  var app = App.new(Draft.new(soundings, rules))
+  size = each((columns, rows), (max(columns, 60), max(rows, 24)))
+  var session = ui.Session.new(size)
+  keys = each("", "r", "q")
+  session.send_keys(keys, uses_alt: false)
+  screen = render(edit session, edit app)
+  parts: List<Text> = [
+    "{app.spots.size} open, 0 referred",
+    "{app.draft.chart.labels.printed.size} of {soundings.size} printed",
+    "1:{rules.scale.with_commas()}",
+    "tolerance {meters.text(rules.tolerance)} m",
+  ]
+
+  // Any number at the top is one of those, even where a dialog reaches it.
+  top = screen.cut('\n').0.trim_suffix("…").split_text("  ").map(part => part.trim())
+  for part in top {
+    expect parts.has(part) or not part.bytes.any(byte => byte.is_digit())
+  }
+
+  if size.0 >= 60 and size.1 >= 24 {
+    header = screen.cut_text("Labels in").0
+    expect unwrapped(header) == parts.join(" ") and parts.all(part => header.contains(part))
+    expect screen.contains("u undo")
+  }
+
+  // If they fit on one row with the usual gaps, the rules are at its far end.
+  (counts, settings) = (parts[..2].join("  "), parts[2..].join("  "))
+  if counts.size + settings.size + 6 <= size.0 and (keys == "" or size.1 > 5) {
+    expect screen.lines()[0].trim_suffix("…")
+      == " {counts}{settings.pad_start(size.0 - counts.size - 2)}"
+  }
 }
