@@ -48,6 +48,7 @@ The rest:
 - A sounding that's both crowded and hidden is shown as hidden.
 - A swap may drop a shallower depth, after a warning. That depth is then flagged like any other omitted point.
 - A referral covers its whole spot, and stays listed until it's withdrawn. If later edits settle one of its soundings, that's listed as `cleared`. If they make one a hidden shallow, it's listed as one, but stays referred and isn't counted as open.
+- On a screen of at least 60 columns by 24 rows, the counts, the scale and the tolerance are shown whole, on more rows if need be. A smaller one has a single row, with as many of them as fit whole, in that order. On one of five rows or fewer, they're left out while a dialog is open, since it would cover part of them.
 - The screen shows up to five rows of a referral's note. concerns.csv has all of it.
 - Undo goes back only to the start of this run.
 - Quitting asks whether to save. Ctrl-C, a signal or a closed terminal saves any new decisions without asking, however long that takes, and no further signal cuts that save short. Only SIGKILL, or `kill -INT` twice while the screen is still busy, stops it sooner.

@@ -40,6 +40,8 @@ Lengths are kept to the millimeter. x and y are rounded to the nearest millionth
 | `+` `-` | Zooms the map |
 | `w`, `q` | Saves, or quits |
 
+The counts, the scale and the tolerance are at the top. On a screen smaller than 60 columns by 24 rows, those that don't fit are left out.
+
 On the map the chosen sounding is in brackets, or is an `@` where there's no room for its figure. The labels that a swap would drop are underlined.
 
 A save writes `selection.csv` (the printed soundings and their labels), `concerns.csv` (each sounding that's still open or referred) and `draft.json` (to resume from). Their `line` is a line of the survey file.
@@ -53,7 +55,7 @@ A save never changes a symbolic link. If one of the files that it would replace 
 A million soundings open in about a second, whichever way the survey runs, and a decision then takes a tenth of one. Nine million take seven seconds and 1.2 GB. A chart that's far too tall for any paper is slower: 250,000 labels, in a strip 160 m from top to bottom, took ten seconds.
 
 ## Labels in feet
-After `f`, each label is a whole number of feet, rounded toward shallower water: on the map, in the sentences and in `selection.csv`, whose last column is then `label_ft`. All else stays in meters. The screen's second row says which unit the labels are in. Switching is a decision, so it needs saving and `u` takes it back. A draft keeps its unit when it's resumed or carried over.
+After `f`, each label is a whole number of feet, rounded toward shallower water: on the map, in the sentences and in `selection.csv`, whose last column is then `label_ft`. All else stays in meters. The row above the map says which unit the labels are in. Switching is a decision, so it needs saving and `u` takes it back. A draft keeps its unit when it's resumed or carried over.
 
 **A switch can take labels off the chart.** A figure may be wider in the other unit, as 40 m is 131 feet. Where two labels then collide, the deeper one goes to the queue as crowded, and the screen says how many did. `u` prints them again, and so does `f` before any other decision in that run. Adding and swapping go by the room that labels take in the present unit.
 
@@ -120,7 +122,7 @@ These rules lean on a few things that are only tested:
 - That a label's text is its charted depth and has the expected number of characters. This is tried for every figure that can be printed, in both units.
 - That the screen and selection.csv name the unit that their labels are in, and that a switch stays on the chosen sounding if that's still in the queue.
 - The spacing of the first selection, and finding shoals and crowded spots.
-- That each key does what it says, that the arrows bring every concern onto the screen, that its sentences are shown whole, and the map.
+- That each key does what it says, that the arrows bring every concern onto the screen, that its sentences and the numbers at the top are shown whole, and the map.
 - That Ctrl-C, a signal or a closed terminal saves the decisions, even if another follows.
 - That leaving saves again just if the latest draft.json is gone or changed. This is tried after generated saves, moves, edits and other drafts, with every way of leaving.
 - That a link in a save's way refuses the draft or brings a rescue, and is left alone. This is tried with generated names and targets.

@@ -16,22 +16,25 @@ pub fn show(edit app: App, edit folder: Storage) {
   claim never uses App.new
   claim never uses App.mark_saved except [save]
 
-  header(app)
-  unit_line(app)
-  ui.row(height: :fill, () => {
-    map_panel(app)
-    soundings_panel(edit app)
+  ui.with_size((columns, rows) => {
+    header(app, columns, rows)
+    unit_line(app)
+    ui.row(height: :fill, () => {
+      map_panel(app)
+      soundings_panel(edit app)
+    })
+
+    legend(app)
+    ui.column(height: :fit, padding: (1, 0), () => question(app))
+    ui.row(() => {
+      key_line(decision_keys(app))
+      ui.spacer()
+      ui.label(if app.saving is :saved { "saved " } else { "not saved " }, style: muted)
+    })
+
+    key_line(general_keys)
   })
 
-  legend(app)
-  ui.column(height: :fit, padding: (1, 0), () => question(app))
-  ui.row(() => {
-    key_line(decision_keys(app))
-    ui.spacer()
-    ui.label(if app.saving is :saved { "saved " } else { "not saved " }, style: muted)
-  })
-
-  key_line(general_keys)
   handle_keys(edit app, edit folder)
   referral_dialog(edit app)
   quit_dialog(edit app, edit folder)
@@ -88,17 +91,50 @@ fn save(edit app: App, edit folder: Storage) {
   app.mark_saved(folder.rescue)
 }
 
-fn header(app: App) {
+// On a screen of at least this size, the header takes as many rows as it needs.
+const roomy_columns = 60
+const roomy_rows = 24
+
+// On one that's no taller than this, a dialog would cover part of it.
+const most_rows_under_dialog = 5
+
+fn header(app: App, columns: Size, rows: Size) {
+  has_dialog = app.note is not none or app.is_asking_to_save
+  if has_dialog and rows <= most_rows_under_dialog { return }
+
+  lines = header_lines(app, columns - 2)
+  shown = if columns >= roomy_columns and rows >= roomy_rows { lines.size } else { 1 }
+  ui.column(padding: (1, 0), style: Style { reverse: true }, () => {
+    for line in lines.first_items(shown) { ui.label(line) }
+  })
+}
+
+// Part of a number reads as another, so each is whole on one line, or else is left out.
+fn header_lines(app: App, width: Int) -> List<Text> {
   (rules, chart) = (app.draft.rules, app.draft.chart)
   referred = app.draft.referrals.size
-  ui.row(gap: 2, padding: (1, 0), style: Style { reverse: true }, () => {
-    ui.label("{(app.spots.size - referred).with_commas()} open, {referred.with_commas()} referred")
-    ui.label(
-      "{chart.labels.printed.size.with_commas()} of {chart.survey.size.with_commas()} printed"
-    )
-    ui.spacer()
-    ui.label("1:{rules.scale.with_commas()}  tolerance {meters.text(rules.tolerance)} m")
-  })
+  counts: List<Text> = [
+    "{(app.spots.size - referred).with_commas()} open, {referred.with_commas()} referred",
+    "{chart.labels.printed.size.with_commas()} of {chart.survey.size.with_commas()} printed",
+  ]
+
+  settings: List<Text> = [
+    "1:{rules.scale.with_commas()}",
+    "tolerance {meters.text(rules.tolerance)} m",
+  ]
+  (left, right) = (counts.join("  "), settings.join("  "))
+  if left.size + 2 + right.size <= width { return [left + right.pad_start(width - left.size)] }
+
+  var lines = List<Text>()
+  for part in (counts + settings).filter(each => each.size <= width) {
+    if edit lines.last() is some(line) and line.size + 2 + part.size <= width {
+      line.add("  {part}")
+    } else {
+      lines.push(part)
+    }
+  }
+
+  lines
 }
 
 // This has a row to itself, so that no long count or title can push it off the screen.
