@@ -50,7 +50,7 @@ If the folder is renamed or deleted while it's open, a save makes it again. If a
 
 When you leave, the program checks that the draft.json which it last saved or resumed is still there, unchanged. If it isn't, even if the folder was only renamed, `q` asks whether to save, and Ctrl-C or a closed terminal saves it again.
 
-A save never changes a symbolic link. If one of the files that it would replace or remove is a link, the draft is refused on opening, with that file's name. If the link appears while the draft is open, saves go to `rescued-N` too. The folder and the survey may be links.
+A save never changes a symbolic link. If one of the files that it would replace or remove is a link, the draft is refused on opening, with that file's name. If the link appears while the draft is open, saves go to `rescued-N` too. One that's made in the middle of a save may be missed. The folder and the survey may be links.
 
 A million soundings open in about a second, whichever way the survey runs, and a decision then takes a tenth of one. Nine million take seven seconds and 1.2 GB. A chart that's far too tall for any paper is slower: 250,000 labels, in a strip 160 m from top to bottom, took ten seconds.
 
@@ -95,6 +95,8 @@ These hold for every draft after any decisions, even one that was carried over, 
 - Adding drops no label, and keeping, referring or withdrawing changes none.
 - A switch changes the unit, and no other decision does. It takes a label off only if a printed one that's no deeper is in its way, and then marks it as crowded.
 - A decision is marked as unsaved until a save of the draft has reported success.
+
+`q` quits without asking only if it has just looked for the saved draft.json, and not found it lost. The looking is only tested.
 
 The first selection prints the survey's least depth, and is in meters. A `--scale` or `--tolerance` that you give is never ignored.
 

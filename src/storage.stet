@@ -99,7 +99,6 @@ fn Storage.link_in_the_way(self, is_carried: Bool) -> Text? {
 // A name that can't even be looked at is left to whatever next reads or replaces it.
 fn is_link(path: Path) -> Bool {
   found = file_details.metadata(path, follow: false) catch io.Error { reason: :denied, .. } { none }
-
   found?.kind == :link
 }
 
@@ -191,7 +190,7 @@ pub fn Storage.save(edit self, current: Draft) {
 }
 
 // Returns true if this run has saved or opened a draft.json, and can't find the latest as it was.
-// A link in its place doesn't count, since that couldn't be resumed.
+// It's lost even if a link leads to it, since that couldn't be resumed.
 pub fn Storage.has_lost_draft(self) -> Bool {
   expected = @latest_draft else return false
   folder: Path = if @rescue is some(rescue) { "{@folder}/{rescue.name}" } else { @folder }

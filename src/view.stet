@@ -15,6 +15,7 @@ pub fn show(edit app: App, edit folder: Storage) {
   // No key goes around App's claims by starting afresh, or calls a draft saved without saving it.
   claim never uses App.new
   claim never uses App.mark_saved except [save]
+  claim never uses ui.quit except [quit_or_ask, quit_dialog]
 
   ui.with_size((columns, rows) => {
     header(app, columns, rows)
