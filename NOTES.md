@@ -1,7 +1,7 @@
 # Notes
 
 ## Open questions about the spec
-- **What should `f` do where labels have no room in the other unit?** A figure can be wider in feet, as 31 m is 101, so labels that fit in meters can collide. They must never overlap, so the switch *displaces* the deeper one: it comes off the chart and joins the queue as crowded, and the screen says how many did. The other way is to refuse the switch, but few charts deeper than 31 m could then be in feet, since no key just removes a label.
+- **Should leaving also save again if a table has become a link since the last save?** Today it checks only draft.json, so with no new decision it leaves without a word. The decisions are safe there, but resuming is refused, with the link's name, until the file is put back.
 
 ## Rules that must always hold
 1. Every printed depth is one that was measured, at the place where it was measured.
@@ -35,6 +35,12 @@ The owner has settled these:
 - A changes.csv beside a draft that wasn't carried over is another draft's if it begins with that table's header. This one then shows as not saved, and a save removes it. Any other file of that name is left alone. With no draft in the folder, either kind is refused.
 - A crowded sounding never fills a gap when it's carried over. If the label that crowded it is gone, it stays in the queue.
 - It's fine that a million soundings that are all printed take some fourteen seconds to carry over.
+- Where labels have no room in the other unit, `f` *displaces* the deeper one: it comes off the chart and joins the queue as crowded, and the screen says how many did. Switching back after a resume doesn't print it again.
+- A survey with heights in place of depths is taken as it stands.
+- A swap may take the survey's least depth out of both tables, if it's within the tolerance of its nearest label.
+- A depth that was converted from whole feet may print a foot short, since it's first rounded down to the millimeter.
+- The signals that save are SIGHUP, SIGINT, SIGTERM and SIGQUIT, and they wait while the terminal isn't taking output. Any other that ends the run saves nothing.
+- Alt with a letter acts as that letter.
 
 The rest:
 - In meters, labels are rounded down to tenths of a meter in less than 21 m of water, to halves in less than 31 m, and otherwise to whole meters. A drying height is printed with a minus sign.

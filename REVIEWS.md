@@ -1,4 +1,5 @@
 # Reviews
+The second review's bug has been mended, and so have cases 1, 6, 7 and 8. The owner has decided that the other cases stand as built.
 
 ## 2027-01-07, at b884802
 **No bug found.** The cases under "For the owner to decide" follow the rules as they're written, but could hurt a user.
