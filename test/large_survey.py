@@ -3,6 +3,7 @@
 saved tables against the spec's three promises, with none of the program's own code. Then it
 carries the draft over to a corrected survey, and checks that too."""
 import csv
+import functools
 import math
 import os
 import signal
@@ -26,6 +27,7 @@ def rows(name):
         yield from csv.DictReader(file)
 
 
+@functools.cache
 def millimeters(text):
     return int(Decimal(text) * 1000)
 
@@ -35,7 +37,8 @@ def point(row):
 
 
 def check_tables():
-    survey = {line: point(row) for line, row in enumerate(rows("survey.csv"), 2)}
+    texts = Path("survey.csv").read_text().splitlines()[1:]
+    survey = {line: tuple(map(millimeters, text.split(","))) for line, text in enumerate(texts, 2)}
     nearby = defaultdict(list)
     for row in rows("out/selection.csv"):
         x, y, depth = point(row)
