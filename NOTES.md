@@ -1,27 +1,28 @@
 # Notes
 
-## Open questions about the spec
-- **Should leaving also save again if a table has become a link since the last save?** Today it checks only draft.json, so with no new decision it leaves without a word. The decisions are safe there, but resuming is refused, with the link's name, until the file is put back.
-
 ## Rules that must always hold
-1. Every printed depth is one that was measured, at the place where it was measured.
-2. A printed figure never shows deeper water than was measured.
-3. An omitted point that's shallower than its nearest printed neighbor by more than the tolerance is always flagged, whatever I swap, add, refer, switch or undo.
-4. Selected labels never overlap, in the unit that they're printed in.
-5. The shallowest point of the survey is always in the first selection.
-6. A saved selection always comes with its own list of concerns, and my decisions are there when I come back.
-7. No decision or undo changes the survey or the tolerance.
-8. A save never replaces a draft that this run didn't open or write.
-9. Whatever happened to the folder's name, my decisions are saved somewhere that I can resume from, or I'm told that they weren't.
-10. Carrying over loses nothing silently. Each old label or referred sounding is still printed or referred at the same depth, or is in changes.csv.
-11. No fresh sounding arrives already referred, and every rule of a draft holds for the new survey, starting with its least depth printed.
-12. Carrying over never changes the old draft's files, or either survey.
-13. The unit that the screen and selection.csv give is always the one that their labels are in.
-14. A label in feet is less than a foot from the measured depth.
-15. A draft that I never switch saves the same tables as it did before there were feet.
-16. No row of the survey that I'm charting is skipped without my being told.
-17. A position with up to six decimals is the same place when it's rewritten with full floating-point digits.
-18. However I leave, my decisions can be resumed, unless I discarded them or was told that they weren't saved.
+
+### The survey
+1. No row of the survey that I'm charting is skipped without my being told.
+2. A position with up to six decimals is the same place when it's rewritten with full floating-point digits.
+3. No decision or undo changes the survey or the tolerance.
+
+### The chart
+4. Every printed depth is one that was measured, at the place where it was measured.
+5. A printed figure never shows deeper water than was measured. One in feet is less than a foot from the depth as it's kept, to the millimeter.
+6. An omitted point that's shallower than its nearest printed neighbor by more than the tolerance is always flagged, whatever I swap, add, refer, switch or undo.
+7. Selected labels never overlap, in the unit that they're printed in.
+8. The unit that the screen and selection.csv give is always the one that their labels are in.
+9. The survey's least depth is always printed when a draft begins, whether as a first selection or by being carried over.
+
+### Saving
+10. However I leave, and whatever happened to the folder, my decisions are saved where I can resume them, unless I discarded them or was told that they weren't saved. A saved selection always comes with its own list of concerns.
+11. A save never replaces a draft that this run didn't open or write.
+
+### Carrying over
+12. Carrying over loses nothing silently. Each old label or referred sounding is still printed or referred at the same depth, or is in changes.csv.
+13. No fresh sounding arrives already referred, and every rule of a draft holds for the new survey.
+14. Carrying over never changes the old draft's files, or either survey.
 
 ## Other rules
 The owner has settled these:
@@ -66,7 +67,7 @@ The rest:
 - Drafts are told apart by the bytes of draft.json. One that's damaged, or that the program isn't allowed to read, counts as another's. One that this run's failed save left is its own. With no draft.json, any tables in the folder are replaced.
 - If the last save was a rescue, standard error names its folder when the program ends, even if it was made earlier with `w`. A rescue that fails may leave its folder unfinished, and the next one takes a new number.
 - Only the folder that a run opened is closed to a second run. One that's made again can be opened twice, and whichever run saves there second is rescued.
-- Every way of leaving checks that the draft.json which this run last saved, or else resumed, is still there with the same bytes. After a rescue, that's the one in the rescue's folder. If it isn't, even if the folder was only renamed, the draft counts as having unsaved decisions until it's next saved, and `q` says why it's asking. One that can't be read, or that has become a link, counts as gone. The tables aren't checked.
+- Every way of leaving checks that the draft.json which this run last saved, or else resumed, is still there with the same bytes. After a rescue, that's the one in the rescue's folder. If it isn't, even if the folder was only renamed, the draft counts as having unsaved decisions until it's next saved, and `q` says why it's asking. One that can't be read, or that has become a link, counts as gone. Leaving doesn't check the tables, so if one has become a link since the last save, the run ends without a word, and resuming is refused until the file is put back.
 - A resumed draft shows as not saved if any table isn't just what it would write, as after an edit by hand or with a draft.json from a backup. Quitting then offers to save.
 
 Labels in feet, with `f`:
