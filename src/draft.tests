@@ -1,18 +1,12 @@
 import ./decisions { Decision, decide }
-import ./samples { Point, seabed_with, sounding_at, survey_of }
+import ./samples { Point, seabed_with, slope, sounding_at, survey_of }
 import ./sounding { figure }
 
 fn twin_rocks() -> Draft {
   Draft.new(seabed_with([(100, 100, 3), (140, 100, 2)]), Rules {})
 }
 
-// The 5 is thinned out by the 2, and is then nearer to the 9.
-fn slope() -> Draft {
-  Draft.new(
-    [sounding_at(2, 0, 0, 2), sounding_at(3, 0, 90, 5), sounding_at(4, 0, 130, 9)],
-    Rules {},
-  )
-}
+fn slope_draft() -> Draft { Draft.new(survey.parse(slope), Rules {}) }
 
 fn figures(current: Draft) -> List<Text> {
   current.chart.labels.printed
@@ -21,7 +15,7 @@ fn figures(current: Draft) -> List<Text> {
 }
 
 test "adding a hidden shallow keeps its neighbor, and swapping replaces it" {
-  var added = slope(), swapped = slope()
+  var added = slope_draft(), swapped = slope_draft()
   wanted = added.spots()[0].shallowest()
   added.add(wanted)
   swapped.swap(wanted)
@@ -40,14 +34,14 @@ test "swapping out a shallower rock flags it" {
 }
 
 test "a crowded spot can be kept, but a hidden shallow can't" {
-  var crowded = twin_rocks(), hidden = slope()
+  var crowded = twin_rocks(), hidden = slope_draft()
   crowded.keep(crowded.spots()[0])
   expect crowded.spots().is_empty()
   expect hidden.keep(hidden.spots()[0]) fails :still_flagged
 }
 
 test "a referral stays listed until it's withdrawn, even once its sounding is printed" {
-  var current = slope()
+  var current = slope_draft()
   expect current.withdraw(current.spots()[0]) fails :not_referred
   current.refer(current.spots()[0], "wreck?")
   expect current.refer(current.spots()[0], "") fails :already_referred

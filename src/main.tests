@@ -7,10 +7,7 @@ import extra/tui
 import server/scenarios {
   HostProcess, becomes_true, main_host, read_file, run_command, start_command, write_file,
 }
-import ./samples { with_full_digits }
-
-// At the usual scale, the 5 is omitted, and is nearest to the 9.
-const slope = "x,y,depth\n0,0,2\n0,90,5\n0,130,9\n"
+import ./samples { bay, cove, harbor, rocks, slope, with_full_digits }
 
 fn screen(program: HostProcess) -> Text {
   var pane = tui.Pane.new(80, 24, 0)
@@ -427,9 +424,6 @@ test "the marks are fine as positions, and so are the depths beside them" with s
   })
 }
 
-// The 2 is printed, and crowds out the 3.
-const rocks = "x,y,depth\n0,0,2\n40,0,3\n50,0,10\n"
-
 fn with_rocks(steps: fn()) {
   with_survey(() => {
     write_file("survey.csv", rocks)
@@ -680,9 +674,6 @@ test "with no new decision, leaving saves just if the latest draft.json isn't as
   })
 }
 
-const bay =
-  "x,y,depth\n0,0,2\n40,0,3\n50,0,10\n300,0,5\n430,0,9\n370,0,6\n700,0,5\n830,0,9\n780,0,7\n"
-
 const from_old = "--from old --from-survey old.csv"
 
 fn save_and_quit(program: HostProcess) {
@@ -915,9 +906,6 @@ test "if the old folder takes the new one's name, its draft is left alone" with 
     expect changes_in("new/rescued-1") == ["6,430,0,10,6,9,displaced,"]
   })
 }
-
-// Lines 2, 5 and 6 are printed. Line 7 is a hidden shallow, and line 3 is crowded.
-const cove = "x,y,depth\n0,0,4\n40,0,5\n50,0,12\n300,0,5\n430,0,9\n370,0,6\n"
 
 const cove_in_meters = "line,x,y,depth,label\n2,0,0,4,4.0\n5,300,0,5,5.0\n6,430,0,9,9.0\n"
 const cove_in_feet = "line,x,y,depth,label_ft\n2,0,0,4,13\n5,300,0,5,16\n6,430,0,9,29\n"
@@ -1257,8 +1245,6 @@ test "a linked folder and survey are followed, and so are the links in an old fo
     _ = start("survey.csv new --from out --from-survey survey.csv", "4 of 4 labels")
   })
 }
-
-const harbor: [u8] = embed "../samples/harbor.csv"
 
 test "the harbor keeps its labels when it's rewritten with full floating-point digits"
     with scenarios {

@@ -4,7 +4,8 @@ import ./rules { Rules }
 import ./samples { Point, Setup, deep_survey_of, sounding_at, survey_of }
 import ./survey
 
-fn slope() -> Draft {
+// The top of the bank dries, and the 5.25 is a hidden shallow.
+fn drying_bank() -> Draft {
   soundings = [
     sounding_at(2, -10, 130, 9.87),
     sounding_at(3, -10, 90, 5.25),
@@ -14,15 +15,16 @@ fn slope() -> Draft {
   Draft.new(soundings, Rules {})
 }
 
-expect selection_table(slope()) == "line,x,y,depth,label\n2,-10,130,9.87,9.8\n4,-10,0,-0.41,-0.5\n"
+expect selection_table(drying_bank())
+  == "line,x,y,depth,label\n2,-10,130,9.87,9.8\n4,-10,0,-0.41,-0.5\n"
 
-expect concerns_table(slope()).lines() == [
+expect concerns_table(drying_bank()).lines() == [
   "line,x,y,depth,concern,neighbor_line,neighbor_depth,shallower_by,spot,status,note",
   `"3","-10","90","5.25","hidden shallow","2","9.87","4.62","1","open",""`,
 ]
 
 test "a referred shallow is still listed, and its note can't run as a formula" {
-  var current = slope()
+  var current = drying_bank()
   current.refer(current.spots()[0], "=wreck, maybe")
   expect concerns_table(current).lines()[1]
     == `"3","-10","90","5.25","hidden shallow","2","9.87","4.62","1","referred","'=wreck, maybe"`

@@ -1,8 +1,23 @@
-// Soundings for tests. At 1:10,000 a character covers 15 by 30 m.
+// Surveys and soundings for tests. At 1:10,000 a character covers 15 by 30 m.
 import printf
 import ./meters { Meters }
 import ./rules { Rules }
 import ./sounding { Sounding }
+
+// The 5 is thinned out by the 2, and is then a hidden shallow, since it's nearer to the 9.
+pub const slope = "x,y,depth\n0,0,2\n0,90,5\n0,130,9\n"
+
+// The 2 is printed, and crowds out the 3.
+pub const rocks = "x,y,depth\n0,0,2\n40,0,3\n50,0,10\n"
+
+// Lines 2, 5 and 6 are printed. Line 7 is a hidden shallow, and line 3 is crowded.
+pub const cove = "x,y,depth\n0,0,4\n40,0,5\n50,0,12\n300,0,5\n430,0,9\n370,0,6\n"
+
+// Lines 2, 5, 6, 8 and 9 are printed. Lines 7 and 10 are hidden shallows, and line 3 is crowded.
+pub const bay =
+  "x,y,depth\n0,0,2\n40,0,3\n50,0,10\n300,0,5\n430,0,9\n370,0,6\n700,0,5\n830,0,9\n780,0,7\n"
+
+pub const harbor: [u8] = embed "../samples/harbor.csv"
 
 pub fn sounding_at(line: Size, x: Int, y: Int, depth: Meters) -> Sounding {
   Sounding { line, x: x * 1000, y: y * 1000, depth: depth.units }
@@ -39,11 +54,11 @@ pub table Setup | rules: Rules {
 }
 
 // A flat seabed at 10 m, sounded every 10 m over 300 by 300 m, with rocks at these places.
-pub fn seabed_with(rocks: [(Int, Int, Meters)]) -> List<Sounding> {
+pub fn seabed_with(peaks: [(Int, Int, Meters)]) -> List<Sounding> {
   var soundings = List<Sounding>()
   for y in 0..=300 by 10 {
     for x in 0..=300 by 10 {
-      depth = rocks.first_where(rock => rock.0 == x and rock.1 == y).map(rock => rock.2) else 10
+      depth = peaks.first_where(rock => rock.0 == x and rock.1 == y).map(rock => rock.2) else 10
       soundings.push(sounding_at(soundings.size + 2, x, y, depth))
     }
   }

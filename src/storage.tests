@@ -2,9 +2,8 @@ import sim
 import system { FakeDisk, FakeLog }
 import ./carrying { carry_over }
 import ./rules { Rules }
+import ./samples { slope }
 import ./survey
-
-const survey_text = "x,y,depth\n0,0,2\n0,90,5\n0,130,9\n"
 
 fn disk_with_folder() -> FakeDisk {
   var disk = FakeDisk.new()
@@ -14,9 +13,9 @@ fn disk_with_folder() -> FakeDisk {
 
 with Fs, Disk, FileInfo, FileControl = disk_with_folder(), Log = FakeLog.new()
 
-fn storage() -> Storage { Storage.new("out", survey_text) }
+fn storage() -> Storage { Storage.new("out", slope) }
 
-fn first_draft() -> Draft { Draft.new(survey.parse(survey_text), Rules {}) }
+fn first_draft() -> Draft { Draft.new(survey.parse(slope), Rules {}) }
 
 fn second_draft() -> Draft {
   var current = first_draft()
@@ -27,8 +26,8 @@ fn second_draft() -> Draft {
 
 // It was carried over from a survey in which the 9 had this depth.
 fn carried_draft(old_depth: Str = "8") -> Draft {
-  earlier = Draft.new(survey.parse(survey_text.replace("130,9", "130,{old_depth}")), Rules {})
-  carry_over(earlier, survey.parse(survey_text), Rules {})?.draft else panic("all have successors")
+  earlier = Draft.new(survey.parse(slope.replace("130,9", "130,{old_depth}")), Rules {})
+  carry_over(earlier, survey.parse(slope), Rules {})?.draft else panic("all have successors")
 }
 
 // Returns the storage of a run that has saved this draft.
@@ -39,8 +38,8 @@ fn after_saving(current: Draft) -> Storage {
 }
 
 fn loaded(path: Path = "out") -> Choices? {
-  var folder = Storage.new(path, survey_text)
-  folder.load(survey.parse(survey_text)).map(saved => saved.choices())
+  var folder = Storage.new(path, slope)
+  folder.load(survey.parse(slope)).map(saved => saved.choices())
 }
 
 fn has_both_tables() -> Bool {
@@ -67,14 +66,14 @@ test "a draft that was carried over loads again with its changes, even from a re
 test "a draft that wasn't carried over is saved just as it was before any could be" {
   choices = `{"rules":{"scale":10000,"tolerance":500,"spacing":12},"printed":[2,4],`
     + `"crowded":[],"referrals":[]}`
-  text = `{"survey_sha256":"` + digest(survey_text) + `","choices":` + choices + "}\n"
+  text = `{"survey_sha256":"` + digest(slope) + `","choices":` + choices + "}\n"
   io.save("out/draft.json", text)
   expect loaded() == first_draft().choices() and storage().encode(first_draft()) == text
 }
 
 test "a draft in feet is saved and loaded in feet, and no other unit is taken" {
   choices = Choices { ..first_draft().choices(), unit: :feet }
-  _ = after_saving(Draft.resume(survey.parse(survey_text), choices) else panic("there's room"))
+  _ = after_saving(Draft.resume(survey.parse(slope), choices) else panic("there's room"))
   expect loaded() == choices
   expect io.read_text("out/selection.csv") == "line,x,y,depth,label_ft\n2,0,0,2,6\n4,0,130,9,29\n"
 
@@ -101,7 +100,7 @@ test "a save removes another draft's changes.csv, but no other file of that name
 
 test "a draft of another survey is refused" {
   _ = after_saving(first_draft())
-  changed = survey_text.replace("0,90,5", "0,90,1")
+  changed = slope.replace("0,90,5", "0,90,1")
   var folder = Storage.new("out", changed)
   expect folder.load(survey.parse(changed)) fails Problem.other_survey
 }

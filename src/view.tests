@@ -16,7 +16,7 @@ const left = "\x1b[D"
 const down = "\x1b[B"
 
 // Its queue has two shallows hidden by the 9, and then a rock that's crowded out by the 1.
-fn bay() -> App {
+fn inlet() -> App {
   soundings = [
     sounding_at(2, 0, 0, 2),
     sounding_at(3, 0, 90, 5),
@@ -49,7 +49,7 @@ fn press(edit app: App, keys: Str) -> Text {
 }
 
 fn screen_after(keys: Str) -> Text {
-  var app = bay()
+  var app = inlet()
   press(edit app, keys)
 }
 
@@ -79,7 +79,7 @@ test "a survey with nothing wrong says so" {
 }
 
 test "a screen of any size can be drawn" (columns: u8, rows: u8) {
-  var app = bay(), session = ui.Session.new((Int(columns), Int(rows)))
+  var app = inlet(), session = ui.Session.new((Int(columns), Int(rows)))
   _ = render(edit session, edit app)
 }
 
@@ -111,8 +111,8 @@ test "a refusal says why, and changes nothing" {
     ("u", "nothing to undo"),
   )
 
-  var app = bay()
-  expect press(edit app, keys).contains(reason) and app.draft == bay().draft
+  var app = inlet()
+  expect press(edit app, keys).contains(reason) and app.draft == inlet().draft
 }
 
 test "k settles a crowded spot" {
@@ -129,15 +129,15 @@ test "r refers a spot with a note, whose letters aren't taken as commands" {
 }
 
 test "u goes back to the sounding that was decided" {
-  var app = bay()
+  var app = inlet()
   screen = press(edit app, down + "snu")
   expect screen.contains("Undid the decision about 6.2.") and screen.contains("6.25 m lies")
-  expect app.draft == bay().draft
+  expect app.draft == inlet().draft
 }
 
 test "the screen lists f, and says the unit, even when it's narrow or a dialog is open" {
   (keys, unit) = each(("", "meters"), ("f", "feet"), ("ff", "meters"), ("fu", "meters"))
-  var app = bay(), session = ui.Session.new((each(30, 80), 24))
+  var app = inlet(), session = ui.Session.new((each(30, 80), 24))
   session.send_keys(keys + each("", "r", "q"), uses_alt: false)
   expect render(edit session, edit app).contains("Labels in {unit}  f switch")
 }
@@ -208,7 +208,7 @@ test "f leaves a sounding only if that's no longer a concern, and f again restor
 }
 
 test "whatever is pressed, the queue is the draft's and the choice is in it" (choices: List<u8>) {
-  var app = bay(), session = ui.Session.new((80, 24))
+  var app = inlet(), session = ui.Session.new((80, 24))
   _ = render(edit session, edit app)
   for choice in choices.first_items(60) {
     events = session.active_events()
@@ -267,7 +267,7 @@ test "a note may repeat the program's own words" {
 }
 
 fn quits_after(keys: Str) -> Bool {
-  var app = bay(), session = ui.Session.new((80, 24))
+  var app = inlet(), session = ui.Session.new((80, 24))
   session.send_keys(keys, uses_alt: false)
   _ = render(edit session, edit app)
   session.has_quit()
@@ -293,7 +293,7 @@ test "a save that fails says so, and doesn't quit" {
 }
 
 test "a save that fails is offered again at quitting, even with no new decision" {
-  var app = bay(), session = ui.Session.new((80, 24)), folder = Storage.new(".", "")
+  var app = inlet(), session = ui.Session.new((80, 24)), folder = Storage.new(".", "")
   for (key, expected) in [
     ("w", "Saved"),
     ("w", "Not saved: "),
@@ -306,7 +306,7 @@ test "a save that fails is offered again at quitting, even with no new decision"
 }
 
 test "q says when the saved draft is gone, and it shows as not saved until it's saved again" {
-  var app = bay(), session = ui.Session.new((80, 24)), folder = Storage.new(".", "")
+  var app = inlet(), session = ui.Session.new((80, 24)), folder = Storage.new(".", "")
   session.send_keys("w")
   _ = render_with(edit session, edit app, edit folder)
   io.remove("draft.json")
@@ -379,7 +379,7 @@ test "the counts, the scale and the tolerance are whole, or on a small screen ma
   columns: ScreenColumns,
   rows: ScreenRows,
 ) {
-  soundings = each(bay().draft.chart.survey.value, seabed_with([(100, 100, 2), (140, 100, 3)]))
+  soundings = each(inlet().draft.chart.survey.value, seabed_with([(100, 100, 2), (140, 100, 3)]))
   var app = App.new(Draft.new(soundings, rules))
   size = each((columns, rows), (max(columns, 60), max(rows, 24)))
   var session = ui.Session.new(size)
