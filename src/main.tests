@@ -27,15 +27,16 @@ fn press(program: HostProcess, keys: Str, expected: Str) {
   expect becomes_true(5s, () => screen(program).contains(expected))
 }
 
-fn with_survey(steps: fn()) {
+// Runs the steps on a machine that has these contents as survey.csv.
+fn with_survey(contents: [u8], steps: fn()) {
   scenarios.run(main, autostart: false, () => {
-    write_file("survey.csv", slope)
+    write_file("survey.csv", contents)
     steps()
   })
 }
 
 test "the options set the rules" with scenarios {
-  with_survey(() => {
+  with_survey(slope, () => {
     (options, expected) = each(
       ("", "1 open, 0 referred  2 of 3 printed"),
       ("--tolerance 4", "0 open, 0 referred  2 of 3 printed"),
@@ -44,20 +45,19 @@ test "the options set the rules" with scenarios {
     )
 
     program = start("survey.csv out {options}", expected)
-    program.type_text("qd")
-    expect program.wait_for_exit(5s) == 0
+    quit_with(program, "qd")
   })
 }
 
 test "an option that's out of range is refused" with scenarios {
-  with_survey(() => {
+  with_survey(slope, () => {
     option = each("--scale 0", "--tolerance=-1", "--spacing 0")
     expect run_command("survey.csv out {option}").exit_code == 2
   })
 }
 
 test "it says what's wrong with a survey, or that there's no terminal" with scenarios {
-  with_survey(() => {
+  with_survey(slope, () => {
     write_file("bad.csv", "x,y,depth\n0,0,2\n0,1,deep\n")
     (file, expected) = each(
       ("bad.csv", "line 3: depth isn't a number of meters"),
@@ -70,18 +70,10 @@ test "it says what's wrong with a survey, or that there's no terminal" with scen
   })
 }
 
-// Starts a draft, refers its one spot, and waits for that to show.
-fn with_referral(options: Str) -> HostProcess {
-  program = start("survey.csv out {options}", "1 open")
-  press(program, "rwreck?\r", "0 open, 1 referred")
-  program
-}
-
 test "a draft is saved, and carries on under its own rules" with scenarios {
-  with_survey(() => {
-    first = with_referral("--tolerance 1.25")
-    first.type_text("qy")
-    expect first.wait_for_exit(5s) == 0
+  with_survey(slope, () => {
+    first = open_and_refer("wreck?", "--tolerance 1.25")
+    quit_with(first, "qy")
     expect read_file("out/selection.csv") == "line,x,y,depth,label\n2,0,0,2,2.0\n4,0,130,9,9.0\n"
     expect read_file("out/concerns.csv") is some(listed)
       and listed.lines()[1..] == ["3,0,90,5,hidden shallow,4,9,4,1,referred,wreck?"]
@@ -91,13 +83,19 @@ test "a draft is saved, and carries on under its own rules" with scenarios {
 
     second = start("survey.csv out", "Note: wreck?")
     expect screen(second).contains("tolerance 1.25 m")
-    second.type_text("q")
-    expect second.wait_for_exit(5s) == 0
+    quit_with(second, "q")
   })
 }
 
 // The ways to stop the program without being asked about saving.
-type Stop = ctrl_c | closed_terminal | terminate | hang_up | interrupt | quit
+table Stop        | exit_code: Int {
+  ctrl_c          | 130
+  closed_terminal | 130
+  terminate       | 143
+  hang_up         | 129
+  interrupt       | 130
+  quit            | 131
+}
 
 fn stop(program: HostProcess, way: Stop) {
   match way {
@@ -111,17 +109,16 @@ fn stop(program: HostProcess, way: Stop) {
 }
 
 test "decisions are saved after Ctrl-C, a signal or a closed terminal" with scenarios {
-  with_survey(() => {
-    program = with_referral("")
-    stop(program, each(Stop.all))
-    expect program.wait_for_exit(10s) is some(code) and code != 0
+  with_survey(slope, () => {
+    program = open_and_refer("wreck?")
+    leave(program, each(Stop.all))
     expect read_file("out/concerns.csv") is some(listed) and listed.contains("wreck?")
   })
 }
 
 test "if that last save fails, it says so" with scenarios {
-  with_survey(() => {
-    program = with_referral("")
+  with_survey(slope, () => {
+    program = open_and_refer("wreck?")
     scenarios.set_disk_fault(:full)
     program.type_text("\x03")
     expect program.wait_for_exit(10s) == 1
@@ -136,10 +133,9 @@ fn saved_files(folder: Str = "out") -> List<Text?> {
 }
 
 test "a draft that doesn't fit is refused, and left as it was" with scenarios {
-  with_survey(() => {
-    first = with_referral("")
-    first.type_text("qy")
-    expect first.wait_for_exit(5s) == 0
+  with_survey(slope, () => {
+    first = open_and_refer("wreck?")
+    quit_with(first, "qy")
 
     (options, expected) = each(
       ("--scale 9000", "made with"),
@@ -166,25 +162,23 @@ test "a draft that doesn't fit is refused, and left as it was" with scenarios {
 }
 
 test "a second run can't open a draft that's in use" with scenarios {
-  with_survey(() => {
-    first = with_referral("")
+  with_survey(slope, () => {
+    first = open_and_refer("wreck?")
     second = run_command("survey.csv out")
     expect second.exit_code == 1 and second.stderr.contains("already open")
-    first.type_text("qy")
-    expect first.wait_for_exit(5s) == 0
+    quit_with(first, "qy")
   })
 }
 
 test "a save that was cut short is offered again" with scenarios {
-  with_survey(() => {
-    first = with_referral("")
-    first.type_text("qy")
-    expect first.wait_for_exit(5s) == 0
+  with_survey(slope, () => {
+    first = open_and_refer("wreck?")
+    quit_with(first, "qy")
     scenarios.remove_file("out/selection.csv")
 
     second = start("survey.csv out", "not saved")
-    second.type_text("qy")
-    expect second.wait_for_exit(5s) == 0 and read_file("out/selection.csv") is not none
+    quit_with(second, "qy")
+    expect read_file("out/selection.csv") is not none
   })
 }
 
@@ -207,7 +201,7 @@ const swapped_tables: (Text, Text) =
 
 // Unlike the simulations in storage.tests, this cuts the power in the middle of a save.
 fn check_save_amid(kind: sim.FaultKind, has_earlier_save: Bool) {
-  program = with_referral("")
+  program = open_and_refer("wreck?")
   if has_earlier_save { press(program, "w", "Saved") }
   earlier_tables = if has_earlier_save { referred_tables } else { first_tables }
   press(program, "s", "Swapped")
@@ -230,20 +224,20 @@ fn check_save_amid(kind: sim.FaultKind, has_earlier_save: Bool) {
 }
 
 test "a kill during a save leaves one draft or the other" with scenarios {
-  with_survey(() => check_save_amid(:crash, each(false, true)))
+  with_survey(slope, () => check_save_amid(:crash, each(false, true)))
 }
 
 test "a power cut during a save leaves one draft or the other" with scenarios {
-  with_survey(() => check_save_amid(:power_loss, each(false, true)))
+  with_survey(slope, () => check_save_amid(:power_loss, each(false, true)))
 }
 
 test "a failing disk during a save leaves one draft or the other" with scenarios {
-  with_survey(() => check_save_amid(:error, each(false, true)))
+  with_survey(slope, () => check_save_amid(:error, each(false, true)))
 }
 
 test "a signal in the middle of a save loses no decision" with scenarios {
-  with_survey(() => {
-    program = with_referral("")
+  with_survey(slope, () => {
+    program = open_and_refer("wreck?")
     press(program, "w", "Saved")
     press(program, "s", "Swapped")
     operation = each(1..=100)
@@ -265,8 +259,8 @@ test "a signal in the middle of a save loses no decision" with scenarios {
 }
 
 test "a second Ctrl-C doesn't cut the last save short" with scenarios {
-  with_survey(() => {
-    program = with_referral("")
+  with_survey(slope, () => {
+    program = open_and_refer("wreck?")
     _ = sim.pause_at_file_operation(
       1,
       1m,
@@ -289,8 +283,8 @@ test "however it's stopped, and whatever stops it again during the last save, no
   second: Stop,
   operation: FileOperation,
 ) with scenarios {
-  with_survey(() => {
-    program = with_referral("")
+  with_survey(slope, () => {
+    program = open_and_refer("wreck?")
     (_, sent) = sim.pause_at_file_operation(
       operation,
       1m,
@@ -313,18 +307,17 @@ test "however it's stopped, and whatever stops it again during the last save, no
 
 test "a draft that's put back from a backup doesn't pass off the later tables as its own"
     with scenarios {
-  with_survey(() => {
-    first = with_referral("")
+  with_survey(slope, () => {
+    first = open_and_refer("wreck?")
     press(first, "w", "Saved")
     backup = read_file("out/draft.json") else panic("it was saved")
-    first.type_text("sqy")
-    expect first.wait_for_exit(5s) == 0
+    quit_with(first, "sqy")
     write_file("out/draft.json", backup)
 
     second = start("survey.csv out", "5 m lies")
     expect screen(second).contains("not saved")
-    second.type_text("qy")
-    expect second.wait_for_exit(5s) == 0 and saved_tables() == referred_tables
+    quit_with(second, "qy")
+    expect saved_tables() == referred_tables
   })
 }
 
@@ -333,13 +326,12 @@ type Fate = untouched | removed | emptied | last_row_lost | edited | of_earlier_
 
 test "a resumed draft is called saved just if both tables are the ones that it would write"
     with scenarios {
-  with_survey(() => {
+  with_survey(slope, () => {
     tables = ["out/selection.csv", "out/concerns.csv"]
-    first = with_referral("")
+    first = open_and_refer("wreck?")
     press(first, "w", "Saved")
     earlier = tables.map(path => read_file(path) else panic("it was saved"))
-    first.type_text("sqy")
-    expect first.wait_for_exit(5s) == 0
+    quit_with(first, "sqy")
 
     fates = [each(Fate.all), each(Fate.all)]
     for at, path in tables {
@@ -356,13 +348,13 @@ test "a resumed draft is called saved just if both tables are the ones that it w
 
     second = start("survey.csv out", "is now printed")
     expect screen(second).contains("not saved") == fates.any(fate => fate is not :untouched)
-    second.type_text("qy")
-    expect second.wait_for_exit(5s) == 0 and saved_tables() == swapped_tables
+    quit_with(second, "qy")
+    expect saved_tables() == swapped_tables
   })
 }
 
 test "other columns may share a name, or be in another encoding" with scenarios {
-  with_survey(() => {
+  with_survey(slope, () => {
     windows_1252: List<u8> = [0xe9]
     contents = each(
       concat(["x,y,depth,flag,flag\n0,0,2,a,b\n"]),
@@ -371,8 +363,7 @@ test "other columns may share a name, or be in another encoding" with scenarios 
 
     write_file("survey.csv", contents)
     program = start("survey.csv out", "1 of 1 printed")
-    program.type_text("qd")
-    expect program.wait_for_exit(5s) == 0
+    quit_with(program, "qd")
   })
 }
 
@@ -381,7 +372,7 @@ data OtherColumn { name: u8, cell: List<u8>, position: u8 }
 
 test "no other column changes what's read, unless it holds a line break" (others: List<OtherColumn>)
     with scenarios {
-  with_survey(() => {
+  with_survey(slope, () => {
     var columns = [("x", "7"), ("y", "8"), ("depth", "9.5")].map(
       ((name, cell)) => (concat([name]), concat([cell]))
     )
@@ -398,13 +389,13 @@ test "no other column changes what's read, unless it holds a line break" (others
     }
 
     program = start("survey.csv out", "1 of 1 printed")
-    program.type_text("qy")
-    expect program.wait_for_exit(5s) == 0 and saved_tables() == ("2,7,8,9.5,9.5", "")
+    quit_with(program, "qy")
+    expect saved_tables() == ("2,7,8,9.5,9.5", "")
   })
 }
 
 test "a survey with a \"no data\" mark is refused, and nothing is saved" with scenarios {
-  with_survey(() => {
+  with_survey(slope, () => {
     (rows, line) =
       each(("0,0,-999\n10,0,0.4\n300,0,12", "line 2"), ("0,0,12\n300,0,9.999e3", "line 3"))
     write_file("survey.csv", "x,y,depth\n{rows}\n")
@@ -416,18 +407,9 @@ test "a survey with a \"no data\" mark is refused, and nothing is saved" with sc
 }
 
 test "the marks are fine as positions, and so are the depths beside them" with scenarios {
-  with_survey(() => {
-    write_file("survey.csv", "x,y,depth\n-999,9999,12\n300,0,9998\n600,0,-998.9\n")
+  with_survey("x,y,depth\n-999,9999,12\n300,0,9998\n600,0,-998.9\n", () => {
     program = start("survey.csv out", "3 of 3 printed")
-    program.type_text("qd")
-    expect program.wait_for_exit(5s) == 0
-  })
-}
-
-fn with_rocks(steps: fn()) {
-  with_survey(() => {
-    write_file("survey.csv", rocks)
-    steps()
+    quit_with(program, "qd")
   })
 }
 
@@ -435,8 +417,9 @@ fn rename(from: Path, to: Path) { main_host().run_function(() => io.rename(from,
 
 fn has_name(path: Path) -> Bool { main_host().run_function(() => io.exists(path)) }
 
-fn open_and_refer(note: Str) -> HostProcess {
-  program = start("survey.csv out", "1 open")
+// Begins a draft that has one spot, refers that, and waits for it to show.
+fn open_and_refer(note: Str, options: Str = "") -> HostProcess {
+  program = start("survey.csv out {options}", "1 open")
   press(program, "r{note}\r", "0 open, 1 referred")
   program
 }
@@ -451,11 +434,11 @@ fn has_open_rock(folder: Str) -> Bool {
     and listed.replace("\"", "").lines()[1..] == ["3,40,0,3,crowded,2,2,-1,1,open,"]
 }
 
-fn check_resumes(folder: Str, note: Str) {
-  program = start("survey.csv {folder}", "Note: {note}")
-  expect screen(program).contains("0 open, 1 referred") and shows_saved(program)
-  program.type_text("q")
-  expect program.wait_for_exit(5s) == 0
+// Expects the draft to resume as saved, with these texts on the screen, and to quit unasked.
+fn check_resumes(folder: Str, texts: [Str]) {
+  program = start("survey.csv {folder}", texts[0])
+  expect texts.all(text => screen(program).contains(text)) and shows_saved(program)
+  quit_with(program, "q")
 }
 
 // Returns a run that hasn't saved, and whose folder's name has gone to another draft.
@@ -463,42 +446,41 @@ fn displaced_run() -> HostProcess {
   first = open_and_refer("first")
   rename("out", "old")
   second = open_and_refer("second")
-  second.type_text("qy")
-  expect second.wait_for_exit(5s) == 0
+  quit_with(second, "qy")
   first
 }
 
 test "a save leaves another draft alone, and goes to a new folder each time" with scenarios {
-  with_rocks(() => {
+  with_survey(rocks, () => {
     first = displaced_run()
     others = saved_files()
     press(first, "w", "Saved")
     expect saved_files() == others
     expect screen(first).contains("rescued-1") and shows_saved(first)
-    check_resumes("out/rescued-1", "first")
+    check_resumes("out/rescued-1", ["Note: first", "0 open, 1 referred"])
 
     rescued = saved_files("out/rescued-1")
     press(first, "x", "1 open")
-    first.type_text("\x03")
-    expect first.wait_for_exit(10s) == 130 and first.stderr().contains("out/rescued-2")
+    leave(first, :ctrl_c)
+    expect first.stderr().contains("out/rescued-2")
     expect has_open_rock("out/rescued-2")
     expect saved_files() == others and saved_files("out/rescued-1") == rescued
   })
 }
 
 test "a folder that's gone is made again" with scenarios {
-  with_rocks(() => {
+  with_survey(rocks, () => {
     program = open_and_refer("first")
     rename("out", "old")
-    program.type_text("\x03")
-    expect program.wait_for_exit(10s) == 130 and not has_name("out/rescued-1")
-    check_resumes("out", "first")
+    leave(program, :ctrl_c)
+    expect not has_name("out/rescued-1")
+    check_resumes("out", ["Note: first", "0 open, 1 referred"])
   })
 }
 
 test "a draft is still the run's own after an edit to a table, and a rename and back"
     with scenarios {
-  with_rocks(() => {
+  with_survey(rocks, () => {
     program = start("survey.csv out", "1 of 3 printed")
     press(program, "w", "Saved")
     expect has_open_rock("out")
@@ -564,6 +546,11 @@ fn Watch.check_save(edit self, save: fn(HostProcess)) -> Text {
   folder
 }
 
+fn Watch.check_resumes_from(self, folder: Str) {
+  note = if @notes == 0 { "by hand" } else { "note {@notes}." }
+  check_resumes(folder, ["Note: {note}", "0 open, 1 referred"])
+}
+
 fn Watch.play(edit self, event: Event, other_draft: [Text?]) {
   match event {
     :saved => {
@@ -599,21 +586,10 @@ fn names_if_rescued(text: Str, folder: Str) -> Bool {
   }
 }
 
-fn exit_code_after(way: Stop?) -> Int {
-  match way {
-    none => 0
-    some(:ctrl_c | :closed_terminal | :interrupt) => 130
-    some(:terminate) => 143
-    some(:hang_up) => 129
-    some(:quit) => 131
-  }
-}
-
 // Opens a new draft, or one with no tables whose note is "by hand", and lets the events happen.
 fn watch_amid(events: [Event], is_resumed: Bool) -> Watch {
   other = open_and_refer("other")
-  other.type_text("qy")
-  expect other.wait_for_exit(5s) == 0
+  quit_with(other, "qy")
   other_draft = saved_files()
 
   rename("out", "elsewhere")
@@ -634,15 +610,11 @@ test "whatever happens to the folder, a save can be resumed, and replaces no dra
   events: List<Event>,
   way: Stop?,
 ) with scenarios {
-  with_rocks(() => {
+  with_survey(rocks, () => {
     var watch = watch_amid(events, is_resumed)
-    folder = watch.check_save(program => {
-      if way is some(unasked) { stop(program, unasked) } else { program.type_text("qy") }
-      expect program.wait_for_exit(10s) == exit_code_after(way)
-    })
-
+    folder = watch.check_save(program => leave(program, way))
     expect names_if_rescued(watch.program.stderr(), folder)
-    check_resumes(folder, "note {watch.notes}.")
+    watch.check_resumes_from(folder)
   })
 }
 
@@ -651,23 +623,22 @@ test "with no new decision, leaving saves just if the latest draft.json isn't as
   events: List<Event>,
   way: Stop?,
 ) with scenarios {
-  with_rocks(() => {
+  with_survey(rocks, () => {
     watch = watch_amid(events, is_resumed)
     is_gone = watch.latest is some((path, text)) and read_file(path) != text
     (folder, before) = (watch.next_folder(), all_files())
-    if way is some(unasked) {
-      stop(watch.program, unasked)
+    if way is not none {
+      leave(watch.program, way)
     } else if is_gone or watch.notes == 0 {
       press(watch.program, "q", saving_question)
-      watch.program.type_text(if is_gone { "y" } else { "d" })
+      quit_with(watch.program, if is_gone { "y" } else { "d" })
     } else {
-      watch.program.type_text("q")
+      quit_with(watch.program, "q")
     }
 
-    expect watch.program.wait_for_exit(10s) == exit_code_after(way)
     if is_gone {
       expect names_if_rescued(watch.program.stderr(), folder)
-      check_resumes(folder, if watch.notes == 0 { "by hand" } else { "note {watch.notes}." })
+      watch.check_resumes_from(folder)
     } else {
       expect all_files() == before
     }
@@ -676,10 +647,22 @@ test "with no new decision, leaving saves just if the latest draft.json isn't as
 
 const from_old = "--from old --from-survey old.csv"
 
+// Types keys that end the program, and expects it to succeed.
+fn quit_with(program: HostProcess, keys: Str) {
+  program.type_text(keys)
+  expect program.wait_for_exit(5s) == 0
+}
+
+// Stops the program in that way, or with none answers y to `q`, and checks its exit code.
+fn leave(program: HostProcess, way: Stop?) {
+  unasked = way else return quit_with(program, "qy")
+  stop(program, unasked)
+  expect program.wait_for_exit(10s) == unasked.exit_code
+}
+
 fn save_and_quit(program: HostProcess) {
   press(program, "w", "Saved")
-  program.type_text("q")
-  expect program.wait_for_exit(5s) == 0
+  quit_with(program, "q")
 }
 
 fn rows_in(folder: Str, name: Str) -> List<Text> {
@@ -708,7 +691,7 @@ fn changes_in(folder: Str) -> List<Text> {
 
 // Leaves a draft of the bay in the folder old, with line 7 added, 10 referred and 3 kept.
 fn with_old_bay(steps: fn()) {
-  with_survey(() => {
+  with_survey(slope, () => {
     write_file("old.csv", bay)
     program = start("old.csv old", "Line 7,")
     press(program, "a", "Line 10,")
@@ -825,7 +808,7 @@ test "a draft is carried over to other rules, which the next one inherits" with 
 }
 
 test "a gap that she left stays, and one that the new survey opens is filled" with scenarios {
-  with_survey(() => {
+  with_survey(slope, () => {
     rows = "x,y,depth\n0,0,2\n100,0,5\n190,0,9\n300,0,9.5\n"
     write_file("old.csv", rows)
     program = start("old.csv old", "Line 3,")
@@ -900,8 +883,7 @@ test "if the old folder takes the new one's name, its draft is left alone" with 
     rename("new", "elsewhere")
     rename("old", "new")
     press(program, "k", "Kept")
-    program.type_text("\x03")
-    expect program.wait_for_exit(10s) == 130
+    leave(program, :ctrl_c)
     expect saved_files("new") == before and not has_name("new/changes.csv")
     expect changes_in("new/rescued-1") == ["6,430,0,10,6,9,displaced,"]
   })
@@ -909,13 +891,6 @@ test "if the old folder takes the new one's name, its draft is left alone" with 
 
 const cove_in_meters = "line,x,y,depth,label\n2,0,0,4,4.0\n5,300,0,5,5.0\n6,430,0,9,9.0\n"
 const cove_in_feet = "line,x,y,depth,label_ft\n2,0,0,4,13\n5,300,0,5,16\n6,430,0,9,29\n"
-
-fn with_cove(steps: fn()) {
-  with_survey(() => {
-    write_file("survey.csv", cove)
-    steps()
-  })
-}
 
 fn start_in_feet() -> HostProcess {
   program = start("survey.csv out", "Labels in meters")
@@ -928,7 +903,7 @@ fn labels_in(folder: Str) -> Text {
 }
 
 test "f puts the selection's labels in feet, and leaves the concerns as they are" with scenarios {
-  with_cove(() => {
+  with_survey(cove, () => {
     save_and_quit(start_in_feet())
     save_and_quit(start("survey.csv plain", "Labels in meters"))
     expect read_file("out/selection.csv") == cove_in_feet
@@ -938,7 +913,7 @@ test "f puts the selection's labels in feet, and leaves the concerns as they are
 }
 
 test "f works with an empty queue, and rounds every depth toward shallower water" with scenarios {
-  with_survey(() => {
+  with_survey(slope, () => {
     var rows = "x,y,depth\n"
     for at, depth in "3.048 3.047 0.304 0 -0.001 -1.524 45.72 12000 -9000".words().list() {
       rows.add("{at * 500},0,{depth}\n")
@@ -953,7 +928,7 @@ test "f works with an empty queue, and rounds every depth toward shallower water
 }
 
 test "the map and the sentences have labels in feet, and all else in meters" with scenarios {
-  with_cove(() => {
+  with_survey(cove, () => {
     program = start_in_feet()
     shown = screen(program)
     expect shown.lines().any(row => ["16", "[19]", "29"].all(word => row.words().has(word)))
@@ -967,7 +942,7 @@ test "the map and the sentences have labels in feet, and all else in meters" wit
 }
 
 test "a switch stays on its spot, needs saving, and can be taken back" with scenarios {
-  with_cove(() => {
+  with_survey(cove, () => {
     program = start("survey.csv out", "Labels in meters")
     press(program, "w", "Saved")
     first = saved_files()
@@ -985,10 +960,9 @@ test "a switch stays on its spot, needs saving, and can be taken back" with scen
 }
 
 test "a switch is saved by Ctrl-C, and the draft resumes in feet" with scenarios {
-  with_cove(() => {
+  with_survey(cove, () => {
     first = start_in_feet()
-    first.type_text("\x03")
-    expect first.wait_for_exit(10s) == 130
+    leave(first, :ctrl_c)
 
     second = start("survey.csv out", "Labels in feet")
     expect shows_saved(second) and screen(second).contains("[19]")
@@ -1000,7 +974,7 @@ test "a switch is saved by Ctrl-C, and the draft resumes in feet" with scenarios
 }
 
 test "a draft in feet is carried over in feet, and its changes are in meters" with scenarios {
-  with_cove(() => {
+  with_survey(cove, () => {
     save_and_quit(start_in_feet())
     write_file("new.csv", cove.replace("300,0,5", "300,0,4.8"))
     save_and_quit(start("new.csv new --from out --from-survey survey.csv", "Labels in feet"))
@@ -1010,7 +984,7 @@ test "a draft in feet is carried over in feet, and its changes are in meters" wi
 }
 
 test "an f in a note doesn't switch the labels" with scenarios {
-  with_cove(() => {
+  with_survey(cove, () => {
     program = start("survey.csv out", "Labels in meters")
     press(program, "rreef off ferry\r", "1 referred")
     expect screen(program).contains("Labels in meters")
@@ -1021,7 +995,7 @@ test "an f in a note doesn't switch the labels" with scenarios {
 }
 
 test "a draft that was saved before there were feet resumes in meters, as saved" with scenarios {
-  with_cove(() => {
+  with_survey(cove, () => {
     // These are the files that the program wrote then.
     draft = `{"survey_sha256":"29e7d0a40fb02f807ee1699cf893eb4a16f14b2a0392b1aa7b73b010f159ee69",`
       + `"choices":{"rules":{"scale":10000,"tolerance":500,"spacing":12},`
@@ -1044,8 +1018,7 @@ test "a draft that was saved before there were feet resumes in meters, as saved"
 }
 
 test "a label that a switch displaces is saved as a concern, and the draft resumes" with scenarios {
-  with_survey(() => {
-    write_file("survey.csv", "x,y,depth\n0,0,40\n45,0,41\n")
+  with_survey("x,y,depth\n0,0,40\n45,0,41\n", () => {
     program = start("survey.csv out --spacing 1", "2 of 2 printed")
     press(program, "f", "1 had no room")
     save_and_quit(program)
@@ -1058,8 +1031,7 @@ test "a label that a switch displaces is saved as a concern, and the draft resum
 const dittos = "x,y,depth,bottom\n0,0,12,rock\n500,0,11,\"\n1000,0,0.8,\"\n1500,0,12,sand\n"
 
 test "a survey with ditto marks is refused, but not one with quoted remarks" with scenarios {
-  with_survey(() => {
-    write_file("survey.csv", dittos)
+  with_survey(dittos, () => {
     check_refused("survey.csv new", 1, "line 3: a cell has a line break")
 
     write_file("survey.csv", dittos.replace("\"", `"rock, 6"" ledge"`))
@@ -1069,7 +1041,7 @@ test "a survey with ditto marks is refused, but not one with quoted remarks" wit
 
 test "a draft of a survey with ditto marks can't be resumed, but can be carried over"
     with scenarios {
-  with_survey(() => {
+  with_survey(slope, () => {
     // These are the files that the program wrote while it took such a survey.
     draft = `{"survey_sha256":"16cddc001bb58c7806d3faf269a0ec5d8b844f91e77ff2cb6050eb49d7761293",`
       + `"choices":{"rules":{"scale":10000,"tolerance":500,"spacing":12},`
@@ -1100,15 +1072,8 @@ fn target_of(path: Path) -> List<u8>? {
   })
 }
 
-fn check_cove_resumes(folder: Str, printed: Int) {
-  program = start("survey.csv {folder}", "{printed} of 6 printed")
-  expect shows_saved(program)
-  program.type_text("q")
-  expect program.wait_for_exit(5s) == 0
-}
-
 test "a draft is refused for as long as one of its files is a link" with scenarios {
-  with_cove(() => {
+  with_survey(cove, () => {
     save_and_quit(start("survey.csv out", "3 of 6 printed"))
     name = each(file_names)
     rename("out/{name}", "out/cove.csv")
@@ -1116,22 +1081,21 @@ test "a draft is refused for as long as one of its files is a link" with scenari
     check_refused("survey.csv out", 1, "{name} is a link")
 
     rename("out/cove.csv", "out/{name}")
-    check_cove_resumes("out", 3)
+    check_resumes("out", ["3 of 6 printed"])
   })
 }
 
 test "if a link appears while the draft is open, closing the terminal rescues it" with scenarios {
-  with_cove(() => {
+  with_survey(cove, () => {
     program = start("survey.csv out", "3 of 6 printed")
     press(program, "w", "Saved")
     rename("out/selection.csv", "out/cove.csv")
     link("cove.csv", at: "out/selection.csv")
     before = all_files()
     press(program, "a", "4 of 6 printed")
-    stop(program, :closed_terminal)
-    expect program.wait_for_exit(10s) == 130
+    leave(program, :closed_terminal)
 
-    check_cove_resumes("out/rescued-1", 4)
+    check_resumes("out/rescued-1", ["4 of 6 printed"])
     for path, contents in before { expect all_files().get(path) == contents }
     expect target_of("out/selection.csv") == "cove.csv".bytes
     expect program.stderr().contains("selection.csv is a link, so yours was saved in")
@@ -1139,7 +1103,7 @@ test "if a link appears while the draft is open, closing the terminal rescues it
 }
 
 test "w says why it went to a rescue, and goes back once the link is gone" with scenarios {
-  with_cove(() => {
+  with_survey(cove, () => {
     program = start("survey.csv out", "3 of 6 printed")
     link("nowhere", at: "out/concerns.csv")
     press(program, "w", "Saved in the subfolder rescued-1, since concerns.csv is a link.")
@@ -1189,7 +1153,7 @@ test "wherever a link leads, it's left alone, and the draft is refused or can be
   is_carried: Bool,
   way: Stop?,
 ) with scenarios {
-  with_cove(() => {
+  with_survey(cove, () => {
     write_file("old.csv", cove)
     if is_carried { save_and_quit(start("old.csv old", "3 of 6 printed")) }
     var arguments: Text = if is_carried { "survey.csv out {from_old}" } else { "survey.csv out" }
@@ -1211,12 +1175,11 @@ test "wherever a link leads, it's left alone, and the draft is refused or can be
     } else {
       program = running else start(arguments, "3 of 6 printed")
       press(program, "a", "4 of 6 printed")
-      if way is some(unasked) { stop(program, unasked) } else { program.type_text("qy") }
-      expect program.wait_for_exit(10s) == exit_code_after(way)
+      leave(program, way)
 
       folder = if is_in_the_way { "out/rescued-1" } else { "out" }
       expect names_if_rescued(program.stderr(), folder)
-      check_cove_resumes(folder, 4)
+      check_resumes(folder, ["4 of 6 printed"])
       written = file_names.map(file => "{folder}/{file}")
       for path, contents in before {
         expect written.has(path) or all_files().get(path) == contents
@@ -1229,7 +1192,7 @@ test "wherever a link leads, it's left alone, and the draft is refused or can be
 
 test "a linked folder and survey are followed, and so are the links in an old folder"
     with scenarios {
-  with_cove(() => {
+  with_survey(cove, () => {
     rename("survey.csv", "cove.csv")
     link("cove.csv", at: "survey.csv")
     write_file("elsewhere/mine", "")
@@ -1237,7 +1200,7 @@ test "a linked folder and survey are followed, and so are the links in an old fo
     program = start("survey.csv out", "3 of 6 printed")
     press(program, "a", "4 of 6 printed")
     save_and_quit(program)
-    check_cove_resumes("elsewhere", 4)
+    check_resumes("elsewhere", ["4 of 6 printed"])
 
     name = each(file_names)
     rename("elsewhere/{name}", "elsewhere/kept")
@@ -1248,7 +1211,7 @@ test "a linked folder and survey are followed, and so are the links in an old fo
 
 test "the harbor keeps its labels when it's rewritten with full floating-point digits"
     with scenarios {
-  with_survey(() => {
+  with_survey(slope, () => {
     write_file("old.csv", harbor)
     save_and_quit(start("old.csv old", "41 of 3,750 printed"))
 
@@ -1267,11 +1230,7 @@ test "the harbor keeps its labels when it's rewritten with full floating-point d
 }
 
 test "a position is rounded to the nearest millionth first, and a depth isn't" with scenarios {
-  with_survey(() => {
-    write_file(
-      "survey.csv",
-      "x,y,depth\n0.0009994,-0.0000005,4.9999999\n500.0009995,-0.0000006,5\n",
-    )
+  with_survey("x,y,depth\n0.0009994,-0.0000005,4.9999999\n500.0009995,-0.0000006,5\n", () => {
     save_and_quit(start("survey.csv out", "2 of 2 printed"))
     expect rows_in("out", "selection.csv") == ["2,0,0,4.999,4.9", "3,500.001,-0.001,5,5.0"]
   })
@@ -1282,47 +1241,43 @@ fn remove_tree(path: Path) { main_host().run_function(() => io.remove_tree(path)
 const saving_question = "Save the draft before quitting?"
 
 test "leaving saves the draft again if its folder was deleted after the last save" with scenarios {
-  with_cove(() => {
+  with_survey(cove, () => {
     program = start("survey.csv out", "3 of 6 printed")
     press(program, "aw", "Saved")
     remove_tree("out")
     if each(true, false) {
       press(program, "q", saving_question)
-      program.type_text("y")
-      expect program.wait_for_exit(10s) == 0
+      quit_with(program, "y")
     } else {
-      stop(program, :ctrl_c)
-      expect program.wait_for_exit(10s) == 130
+      leave(program, :ctrl_c)
     }
 
-    check_cove_resumes("out", 4)
+    check_resumes("out", ["4 of 6 printed"])
   })
 }
 
 test "q asks nothing if the folder was left alone" with scenarios {
-  with_cove(() => {
+  with_survey(cove, () => {
     program = start("survey.csv out", "3 of 6 printed")
     press(program, "a", "4 of 6 printed")
     save_and_quit(program)
-    check_cove_resumes("out", 4)
+    check_resumes("out", ["4 of 6 printed"])
   })
 }
 
 // Its bytes can still be read, but the draft couldn't be resumed.
 test "a draft.json that has become a link counts as gone" with scenarios {
-  with_cove(() => {
+  with_survey(cove, () => {
     program = start("survey.csv out", "3 of 6 printed")
     press(program, "aw", "Saved")
     put_link("draft.json", each(Target.all))
-    stop(program, :closed_terminal)
-    expect program.wait_for_exit(10s) == 130
-    check_cove_resumes("out/rescued-1", 4)
+    leave(program, :closed_terminal)
+    check_resumes("out/rescued-1", ["4 of 6 printed"])
   })
 }
 
 test "at 60 columns, the harbor's counts, scale and tolerance are whole" with scenarios {
-  with_survey(() => {
-    write_file("survey.csv", harbor)
+  with_survey(harbor, () => {
     program = start("survey.csv out", "41 of 3,750 printed")
     drawn = program.terminal_output().size
     program.resize(60, 24)
