@@ -1,4 +1,5 @@
-// These tests run the real main on a simulated machine, with a terminal.
+// The steps that the tests in scenes/ share. They run the real main on a simulated machine, with a
+// terminal.
 import file_details
 import io
 import sim
@@ -7,88 +8,64 @@ import extra/tui
 import server/scenarios {
   HostProcess, becomes_true, main_host, read_file, run_command, start_command, write_file,
 }
-import ./samples { bay, cove, harbor, rocks, slope, with_full_digits }
+import ./samples { bay, cove, rocks, slope }
 
-fn screen(program: HostProcess) -> Text {
-  var pane = tui.Pane.new(80, 24, 0)
-  _ = pane.push(program.terminal_output().bytes)
-  pane.frame(0).text()
-}
-
-// Starts the program, and waits for the screen to show the text.
-fn start(arguments: Str, expected: Str) -> HostProcess {
-  program = start_command(arguments, has_terminal: true)
-  expect becomes_true(5s, () => screen(program).contains(expected))
-  program
-}
-
-fn press(program: HostProcess, keys: Str, expected: Str) {
-  program.type_text(keys)
-  expect becomes_true(5s, () => screen(program).contains(expected))
-}
+// ## Running the program
 
 // Runs the steps on a machine that has these contents as survey.csv.
-fn with_survey(contents: [u8], steps: fn()) {
+pub fn with_survey(contents: [u8], steps: fn()) {
   scenarios.run(main, autostart: false, () => {
     write_file("survey.csv", contents)
     steps()
   })
 }
 
-test "the options set the rules" with scenarios {
-  with_survey(slope, () => {
-    (options, expected) = each(
-      ("", "1 open, 0 referred  2 of 3 printed"),
-      ("--tolerance 4", "0 open, 0 referred  2 of 3 printed"),
-      ("--scale 2000", "0 open, 0 referred  3 of 3 printed"),
-      ("--spacing 20", "0 open, 0 referred  1 of 3 printed"),
-    )
-
-    program = start("survey.csv out {options}", expected)
-    quit_with(program, "qd")
-  })
+pub fn screen(program: HostProcess) -> Text {
+  var pane = tui.Pane.new(80, 24, 0)
+  _ = pane.push(program.terminal_output().bytes)
+  pane.frame(0).text()
 }
 
-test "an option that's out of range is refused" with scenarios {
-  with_survey(slope, () => {
-    option = each("--scale 0", "--tolerance=-1", "--spacing 0")
-    expect run_command("survey.csv out {option}").exit_code == 2
-  })
+// Starts the program, and waits for the screen to show the text.
+pub fn start(arguments: Str, expected: Str) -> HostProcess {
+  program = start_command(arguments, has_terminal: true)
+  expect becomes_true(5s, () => screen(program).contains(expected))
+  program
 }
 
-test "it says what's wrong with a survey, or that there's no terminal" with scenarios {
-  with_survey(slope, () => {
-    write_file("bad.csv", "x,y,depth\n0,0,2\n0,1,deep\n")
-    (file, expected) = each(
-      ("bad.csv", "line 3: depth isn't a number of meters"),
-      ("absent.csv", "can't read the survey"),
-      ("survey.csv", "can't use the terminal"),
-    )
-
-    ran = run_command("{file} out")
-    expect ran.exit_code == 1 and ran.stderr.contains(expected)
-  })
+pub fn press(program: HostProcess, keys: Str, expected: Str) {
+  program.type_text(keys)
+  expect becomes_true(5s, () => screen(program).contains(expected))
 }
 
-test "a draft is saved, and carries on under its own rules" with scenarios {
-  with_survey(slope, () => {
-    first = open_and_refer("wreck?", "--tolerance 1.25")
-    quit_with(first, "qy")
-    expect read_file("out/selection.csv") == "line,x,y,depth,label\n2,0,0,2,2.0\n4,0,130,9,9.0\n"
-    expect read_file("out/concerns.csv") is some(listed)
-      and listed.lines()[1..] == ["3,0,90,5,hidden shallow,4,9,4,1,referred,wreck?"]
+pub fn shows_saved(program: HostProcess) -> Bool {
+  screen(program).contains(" saved") and not screen(program).contains("not saved")
+}
 
-    refused = run_command("survey.csv out --tolerance 2")
-    expect refused.exit_code == 1 and refused.stderr.contains("--tolerance 1.25")
+// Begins a draft that has one spot, refers that, and waits for it to show.
+pub fn open_and_refer(note: Str, options: Str = "") -> HostProcess {
+  program = start("survey.csv out {options}", "1 open")
+  press(program, "r{note}\r", "0 open, 1 referred")
+  program
+}
 
-    second = start("survey.csv out", "Note: wreck?")
-    expect screen(second).contains("tolerance 1.25 m")
-    quit_with(second, "q")
-  })
+// ## Leaving it
+
+pub const saving_question = "Save the draft before quitting?"
+
+// Types keys that end the program, and expects it to succeed.
+pub fn quit_with(program: HostProcess, keys: Str) {
+  program.type_text(keys)
+  expect program.wait_for_exit(5s) == 0
+}
+
+pub fn save_and_quit(program: HostProcess) {
+  press(program, "w", "Saved")
+  quit_with(program, "q")
 }
 
 // The ways to stop the program without being asked about saving.
-table Stop        | exit_code: Int {
+pub table Stop    | exit_code: Int {
   ctrl_c          | 130
   closed_terminal | 130
   terminate       | 143
@@ -97,7 +74,7 @@ table Stop        | exit_code: Int {
   quit            | 131
 }
 
-fn stop(program: HostProcess, way: Stop) {
+pub fn stop(program: HostProcess, way: Stop) {
   match way {
     :ctrl_c => program.type_text("\x03")
     :closed_terminal => program.close_input()
@@ -106,6 +83,114 @@ fn stop(program: HostProcess, way: Stop) {
     :interrupt => program.signal(:int)
     :quit => program.signal(:quit)
   }
+}
+
+// Stops the program in that way, or with none answers y to `q`, and checks its exit code.
+pub fn leave(program: HostProcess, way: Stop?) {
+  unasked = way else return quit_with(program, "qy")
+  stop(program, unasked)
+  expect program.wait_for_exit(10s) == unasked.exit_code
+}
+
+// ## The machine's disk
+
+pub fn all_files() -> Map<Text, List<u8>> { main_host().edit_disk(disk => copy disk.files) }
+
+pub fn has_name(path: Path) -> Bool { main_host().run_function(() => io.exists(path)) }
+
+pub fn rename(from: Path, to: Path) { main_host().run_function(() => io.rename(from, to)) }
+
+pub fn remove_tree(path: Path) { main_host().run_function(() => io.remove_tree(path)) }
+
+// ## What was saved
+
+pub const file_names = ["draft.json", "selection.csv", "concerns.csv"]
+
+pub fn saved_files(folder: Str = "out") -> List<Text?> {
+  file_names.map(name => read_file("{folder}/{name}"))
+}
+
+pub fn rows_in(folder: Str, name: Str) -> List<Text> {
+  text = read_file("{folder}/{name}") else panic("it was saved")
+  text.lines()[1..].map(row => "{row}")
+}
+
+pub fn printed_in(folder: Str) -> Text {
+  rows_in(folder, "selection.csv").map(row => row.cut(',').0).join(" ")
+}
+
+pub fn labels_in(folder: Str) -> Text {
+  rows_in(folder, "selection.csv").map(row => row.cut_last(',').1 else "").join(" ")
+}
+
+// Each concern's line, kind, status and note.
+pub fn concerns_in(folder: Str) -> List<Text> {
+  rows_in(folder, "concerns.csv").map(row => {
+    cells = row.replace("\"", "").split(',').map(cell => "{cell}")
+    [cells[0], cells[4], cells[9], cells[10]].join(",")
+  })
+}
+
+pub fn changes_in(folder: Str) -> List<Text> {
+  expect read_file("{folder}/changes.csv") is some(text)
+    and text.starts_with("line,x,y,depth,old_line,old_depth,change,note\n")
+
+  rows_in(folder, "changes.csv")
+}
+
+// The rows of selection.csv and concerns.csv, or none if there's no selection.
+pub fn saved_tables() -> (Text, Text)? {
+  selection = try read_file("out/selection.csv")
+  listed = read_file("out/concerns.csv") else panic("a selection has no concerns beside it")
+  (selection.lines()[1..].join(" "), listed.lines()[1..].join(" "))
+}
+
+const first_selection = "2,0,0,2,2.0 4,0,130,9,9.0"
+
+pub const first_tables: (Text, Text) = (first_selection, "3,0,90,5,hidden shallow,4,9,4,1,open,")
+
+pub const referred_tables: (Text, Text) =
+  (first_selection, "3,0,90,5,hidden shallow,4,9,4,1,referred,wreck?")
+
+pub const swapped_tables: (Text, Text) =
+  ("2,0,0,2,2.0 3,0,90,5,5.0", "3,0,90,5,cleared,3,5,0,1,referred,wreck?")
+
+pub fn names_if_rescued(text: Str, folder: Str) -> Bool {
+  if folder.strip_prefix("out/") is some(name) {
+    text.contains(name)
+  } else {
+    not text.contains("rescued")
+  }
+}
+
+// ## Later runs
+
+// Expects the draft to resume as saved, with these texts on the screen, and to quit unasked.
+pub fn check_resumes(folder: Str, texts: [Str]) {
+  program = start("survey.csv {folder}", texts[0])
+  expect texts.all(text => screen(program).contains(text)) and shows_saved(program)
+  quit_with(program, "q")
+}
+
+pub fn check_refused(arguments: Str, exit_code: Int, expected: Str) {
+  before = all_files()
+  refused = run_command(arguments)
+  expect refused.exit_code == exit_code and refused.stderr.contains(expected)
+  expect all_files() == before and not has_name("new") and not has_name("absent")
+}
+
+pub const from_old = "--from old --from-survey old.csv"
+
+pub fn start_carrying(new_survey: Str, options: Str = "") -> HostProcess {
+  write_file("new.csv", new_survey)
+  start("new.csv new {from_old} {options}", "carried over")
+}
+
+// Carries the old draft over to the folder new, and saves it there.
+pub fn carry(new_survey: Str, expected: Str, options: Str = "") {
+  program = start_carrying(new_survey, options)
+  expect screen(program).contains(expected)
+  save_and_quit(program)
 }
 
 test "decisions are saved after Ctrl-C, a signal or a closed terminal" with scenarios {
@@ -125,79 +210,6 @@ test "if that last save fails, it says so" with scenarios {
     expect (program.stderr() + program.terminal_output()).contains("can't save the draft")
   })
 }
-
-const file_names = ["draft.json", "selection.csv", "concerns.csv"]
-
-fn saved_files(folder: Str = "out") -> List<Text?> {
-  file_names.map(name => read_file("{folder}/{name}"))
-}
-
-test "a draft that doesn't fit is refused, and left as it was" with scenarios {
-  with_survey(slope, () => {
-    first = open_and_refer("wreck?")
-    quit_with(first, "qy")
-
-    (options, expected) = each(
-      ("--scale 9000", "made with"),
-      ("--spacing 13", "made with"),
-      ("", "survey has been changed"),
-      ("", "no data"),
-      ("", "damaged"),
-      ("", "isn't part of a draft"),
-    )
-
-    match expected {
-      "survey has been changed" => write_file("survey.csv", slope.replace("90,5", "90,1"))
-      "no data" => write_file("survey.csv", slope.replace("90,5", "90,9999"))
-      "damaged" => write_file("out/draft.json", "")
-      "isn't part of a draft" => scenarios.remove_file("out/draft.json")
-      else => {}
-    }
-
-    before = saved_files()
-    refused = run_command("survey.csv out {options}")
-    expect refused.exit_code == 1 and refused.stderr.contains(expected)
-    expect saved_files() == before
-  })
-}
-
-test "a second run can't open a draft that's in use" with scenarios {
-  with_survey(slope, () => {
-    first = open_and_refer("wreck?")
-    second = run_command("survey.csv out")
-    expect second.exit_code == 1 and second.stderr.contains("already open")
-    quit_with(first, "qy")
-  })
-}
-
-test "a save that was cut short is offered again" with scenarios {
-  with_survey(slope, () => {
-    first = open_and_refer("wreck?")
-    quit_with(first, "qy")
-    scenarios.remove_file("out/selection.csv")
-
-    second = start("survey.csv out", "not saved")
-    quit_with(second, "qy")
-    expect read_file("out/selection.csv") is not none
-  })
-}
-
-// The rows of selection.csv and concerns.csv, or none if there's no selection.
-fn saved_tables() -> (Text, Text)? {
-  selection = try read_file("out/selection.csv")
-  listed = read_file("out/concerns.csv") else panic("a selection has no concerns beside it")
-  (selection.lines()[1..].join(" "), listed.lines()[1..].join(" "))
-}
-
-const first_selection = "2,0,0,2,2.0 4,0,130,9,9.0"
-
-const first_tables: (Text, Text) = (first_selection, "3,0,90,5,hidden shallow,4,9,4,1,open,")
-
-const referred_tables: (Text, Text) =
-  (first_selection, "3,0,90,5,hidden shallow,4,9,4,1,referred,wreck?")
-
-const swapped_tables: (Text, Text) =
-  ("2,0,0,2,2.0 3,0,90,5,5.0", "3,0,90,5,cleared,3,5,0,1,referred,wreck?")
 
 // Unlike the simulations in storage.tests, this cuts the power in the middle of a save.
 fn check_save_amid(kind: sim.FaultKind, has_earlier_save: Bool) {
@@ -305,140 +317,10 @@ test "however it's stopped, and whatever stops it again during the last save, no
   })
 }
 
-test "a draft that's put back from a backup doesn't pass off the later tables as its own"
-    with scenarios {
-  with_survey(slope, () => {
-    first = open_and_refer("wreck?")
-    press(first, "w", "Saved")
-    backup = read_file("out/draft.json") else panic("it was saved")
-    quit_with(first, "sqy")
-    write_file("out/draft.json", backup)
-
-    second = start("survey.csv out", "5 m lies")
-    expect screen(second).contains("not saved")
-    quit_with(second, "qy")
-    expect saved_tables() == referred_tables
-  })
-}
-
-// What may have become of a table between two runs.
-type Fate = untouched | removed | emptied | last_row_lost | edited | of_earlier_save
-
-test "a resumed draft is called saved just if both tables are the ones that it would write"
-    with scenarios {
-  with_survey(slope, () => {
-    tables = ["out/selection.csv", "out/concerns.csv"]
-    first = open_and_refer("wreck?")
-    press(first, "w", "Saved")
-    earlier = tables.map(path => read_file(path) else panic("it was saved"))
-    quit_with(first, "sqy")
-
-    fates = [each(Fate.all), each(Fate.all)]
-    for at, path in tables {
-      text = read_file(path) else panic("it was saved")
-      match fates[at] {
-        :untouched => {}
-        :removed => scenarios.remove_file(path)
-        :emptied => write_file(path, "")
-        :last_row_lost => write_file(path, "{text.trim_end().cut_last('\n').0}\n")
-        :edited => write_file(path, text.replace("90,5", "90,8"))
-        :of_earlier_save => write_file(path, earlier[at])
-      }
-    }
-
-    second = start("survey.csv out", "is now printed")
-    expect screen(second).contains("not saved") == fates.any(fate => fate is not :untouched)
-    quit_with(second, "qy")
-    expect saved_tables() == swapped_tables
-  })
-}
-
-test "other columns may share a name, or be in another encoding" with scenarios {
-  with_survey(slope, () => {
-    windows_1252: List<u8> = [0xe9]
-    contents = each(
-      concat(["x,y,depth,flag,flag\n0,0,2,a,b\n"]),
-      concat(["x,y,depth,remark\n0,0,2,", windows_1252, "pave\n"]),
-    )
-
-    write_file("survey.csv", contents)
-    program = start("survey.csv out", "1 of 1 printed")
-    quit_with(program, "qd")
-  })
-}
-
-// The names are few, so that they repeat.
-data OtherColumn { name: u8, cell: List<u8>, position: u8 }
-
-test "no other column changes what's read, unless it holds a line break" (others: List<OtherColumn>)
-    with scenarios {
-  with_survey(slope, () => {
-    var columns = [("x", "7"), ("y", "8"), ("depth", "9.5")].map(
-      ((name, cell)) => (concat([name]), concat([cell]))
-    )
-    for other in others.first_items(6) {
-      name = [concat([""]), concat(["flag"]), concat([" Flag"]), [0xb0], [0xe9]][other.name % 5]
-      cell = concat(["\"", other.cell.replace("\"", "\"\""), "\""])
-      columns.insert(other.position % (columns.size + 1), (name, cell))
-    }
-
-    (names, cells) = (columns.map(column => column.0), columns.map(column => column.1))
-    write_file("survey.csv", concat([names.join(","), "\n", cells.join(","), "\n"]))
-    if cells.any(cell => cell.has('\n') or cell.has('\r')) {
-      return check_refused("survey.csv new", 1, "line 2: a cell has a line break")
-    }
-
-    program = start("survey.csv out", "1 of 1 printed")
-    quit_with(program, "qy")
-    expect saved_tables() == ("2,7,8,9.5,9.5", "")
-  })
-}
-
-test "a survey with a \"no data\" mark is refused, and nothing is saved" with scenarios {
-  with_survey(slope, () => {
-    (rows, line) =
-      each(("0,0,-999\n10,0,0.4\n300,0,12", "line 2"), ("0,0,12\n300,0,9.999e3", "line 3"))
-    write_file("survey.csv", "x,y,depth\n{rows}\n")
-    refused = run_command("survey.csv out")
-    expect refused.exit_code == 1
-    expect refused.stderr.contains(line) and refused.stderr.contains("no data")
-    expect saved_files().all(file => file is none)
-  })
-}
-
-test "the marks are fine as positions, and so are the depths beside them" with scenarios {
-  with_survey("x,y,depth\n-999,9999,12\n300,0,9998\n600,0,-998.9\n", () => {
-    program = start("survey.csv out", "3 of 3 printed")
-    quit_with(program, "qd")
-  })
-}
-
-fn rename(from: Path, to: Path) { main_host().run_function(() => io.rename(from, to)) }
-
-fn has_name(path: Path) -> Bool { main_host().run_function(() => io.exists(path)) }
-
-// Begins a draft that has one spot, refers that, and waits for it to show.
-fn open_and_refer(note: Str, options: Str = "") -> HostProcess {
-  program = start("survey.csv out {options}", "1 open")
-  press(program, "r{note}\r", "0 open, 1 referred")
-  program
-}
-
-fn shows_saved(program: HostProcess) -> Bool {
-  screen(program).contains(" saved") and not screen(program).contains("not saved")
-}
-
 // A row with a minus sign has quotes around its cells.
 fn has_open_rock(folder: Str) -> Bool {
   read_file("{folder}/concerns.csv") is some(listed)
     and listed.replace("\"", "").lines()[1..] == ["3,40,0,3,crowded,2,2,-1,1,open,"]
-}
-
-// Expects the draft to resume as saved, with these texts on the screen, and to quit unasked.
-fn check_resumes(folder: Str, texts: [Str]) {
-  program = start("survey.csv {folder}", texts[0])
-  expect texts.all(text => screen(program).contains(text)) and shows_saved(program)
-  quit_with(program, "q")
 }
 
 // Returns a run that hasn't saved, and whose folder's name has gone to another draft.
@@ -505,8 +387,6 @@ type Event =
   | table_edited
   | rescue_name_taken
   | latest_save_removed
-
-fn all_files() -> Map<Text, List<u8>> { main_host().edit_disk(disk => copy disk.files) }
 
 // Follows one run from outside, and says where its saves belong.
 type Watch {
@@ -578,14 +458,6 @@ fn Watch.play(edit self, event: Event, other_draft: [Text?]) {
   }
 }
 
-fn names_if_rescued(text: Str, folder: Str) -> Bool {
-  if folder.strip_prefix("out/") is some(name) {
-    text.contains(name)
-  } else {
-    not text.contains("rescued")
-  }
-}
-
 // Opens a new draft, or one with no tables whose note is "by hand", and lets the events happen.
 fn watch_amid(events: [Event], is_resumed: Bool) -> Watch {
   other = open_and_refer("other")
@@ -645,50 +517,6 @@ test "with no new decision, leaving saves just if the latest draft.json isn't as
   })
 }
 
-const from_old = "--from old --from-survey old.csv"
-
-// Types keys that end the program, and expects it to succeed.
-fn quit_with(program: HostProcess, keys: Str) {
-  program.type_text(keys)
-  expect program.wait_for_exit(5s) == 0
-}
-
-// Stops the program in that way, or with none answers y to `q`, and checks its exit code.
-fn leave(program: HostProcess, way: Stop?) {
-  unasked = way else return quit_with(program, "qy")
-  stop(program, unasked)
-  expect program.wait_for_exit(10s) == unasked.exit_code
-}
-
-fn save_and_quit(program: HostProcess) {
-  press(program, "w", "Saved")
-  quit_with(program, "q")
-}
-
-fn rows_in(folder: Str, name: Str) -> List<Text> {
-  text = read_file("{folder}/{name}") else panic("it was saved")
-  text.lines()[1..].map(row => "{row}")
-}
-
-fn printed_in(folder: Str) -> Text {
-  rows_in(folder, "selection.csv").map(row => row.cut(',').0).join(" ")
-}
-
-// Each concern's line, kind, status and note.
-fn concerns_in(folder: Str) -> List<Text> {
-  rows_in(folder, "concerns.csv").map(row => {
-    cells = row.replace("\"", "").split(',').map(cell => "{cell}")
-    [cells[0], cells[4], cells[9], cells[10]].join(",")
-  })
-}
-
-fn changes_in(folder: Str) -> List<Text> {
-  expect read_file("{folder}/changes.csv") is some(text)
-    and text.starts_with("line,x,y,depth,old_line,old_depth,change,note\n")
-
-  rows_in(folder, "changes.csv")
-}
-
 // Leaves a draft of the bay in the folder old, with line 7 added, 10 referred and 3 kept.
 fn with_old_bay(steps: fn()) {
   with_survey(slope, () => {
@@ -701,18 +529,6 @@ fn with_old_bay(steps: fn()) {
     expect printed_in("old") == "2 5 6 7 8 9" and not has_name("old/changes.csv")
     steps()
   })
-}
-
-fn start_carrying(new_survey: Str, options: Str = "") -> HostProcess {
-  write_file("new.csv", new_survey)
-  start("new.csv new {from_old} {options}", "carried over")
-}
-
-// Carries the old draft over to the folder new, and saves it there.
-fn carry(new_survey: Str, expected: Str, options: Str = "") {
-  program = start_carrying(new_survey, options)
-  expect screen(program).contains(expected)
-  save_and_quit(program)
 }
 
 const referred_wreck = "10,hidden shallow,referred,wreck?"
@@ -826,13 +642,6 @@ test "a gap that she left stays, and one that the new survey opens is filled" wi
   })
 }
 
-fn check_refused(arguments: Str, exit_code: Int, expected: Str) {
-  before = all_files()
-  refused = run_command(arguments)
-  expect refused.exit_code == exit_code and refused.stderr.contains(expected)
-  expect all_files() == before and not has_name("new") and not has_name("absent")
-}
-
 test "carrying over that's refused makes and changes nothing" with scenarios {
   with_old_bay(() => {
     write_file("changed.csv", bay.replace("430,0,9", "430,0,10"))
@@ -896,10 +705,6 @@ fn start_in_feet() -> HostProcess {
   program = start("survey.csv out", "Labels in meters")
   press(program, "f", "Labels in feet")
   program
-}
-
-fn labels_in(folder: Str) -> Text {
-  rows_in(folder, "selection.csv").map(row => row.cut_last(',').1 else "").join(" ")
 }
 
 test "f puts the selection's labels in feet, and leaves the concerns as they are" with scenarios {
@@ -1024,39 +829,6 @@ test "a label that a switch displaces is saved as a concern, and the draft resum
     save_and_quit(program)
     expect labels_in("out") == "131" and concerns_in("out") == ["3,crowded,open,"]
     expect shows_saved(start("survey.csv out", "Its label collides with 131."))
-  })
-}
-
-// By the rules of CSV, all that's between the two ditto marks is one remark, and so is the rock.
-const dittos = "x,y,depth,bottom\n0,0,12,rock\n500,0,11,\"\n1000,0,0.8,\"\n1500,0,12,sand\n"
-
-test "a survey with ditto marks is refused, but not one with quoted remarks" with scenarios {
-  with_survey(dittos, () => {
-    check_refused("survey.csv new", 1, "line 3: a cell has a line break")
-
-    write_file("survey.csv", dittos.replace("\"", `"rock, 6"" ledge"`))
-    _ = start("survey.csv new", "4 of 4 printed")
-  })
-}
-
-test "a draft of a survey with ditto marks can't be resumed, but can be carried over"
-    with scenarios {
-  with_survey(slope, () => {
-    // These are the files that the program wrote while it took such a survey.
-    draft = `{"survey_sha256":"16cddc001bb58c7806d3faf269a0ec5d8b844f91e77ff2cb6050eb49d7761293",`
-      + `"choices":{"rules":{"scale":10000,"tolerance":500,"spacing":12},`
-      + `"printed":[2,3,5],"crowded":[],"referrals":[]}}`
-    selection = "line,x,y,depth,label\n2,0,0,12,12.0\n3,500,0,11,11.0\n5,1500,0,12,12.0\n"
-    concerns = "line,x,y,depth,concern,neighbor_line,neighbor_depth,shallower_by,spot,status,note\n"
-    write_file("old.csv", dittos)
-    write_file("old/draft.json", draft + "\n")
-    write_file("old/selection.csv", selection)
-    write_file("old/concerns.csv", concerns)
-    check_refused("old.csv old", 1, "line 3: a cell has a line break")
-    check_refused("old.csv new {from_old}", 1, "line 3: a cell has a line break")
-
-    carry(dittos.replace("\"", "rock"), "4 of 4 printed")
-    expect changes_in("new") == ["4,1000,0,0.8,,,added,"]
   })
 }
 
@@ -1209,37 +981,6 @@ test "a linked folder and survey are followed, and so are the links in an old fo
   })
 }
 
-test "the harbor keeps its labels when it's rewritten with full floating-point digits"
-    with scenarios {
-  with_survey(slope, () => {
-    write_file("old.csv", harbor)
-    save_and_quit(start("old.csv old", "41 of 3,750 printed"))
-
-    var rewritten = "x,y,depth\n"
-    for row in harbor.utf8_lossy().lines()[1..] {
-      rewritten.add(row.split(',').map(cell => with_full_digits(cell)).join(",") + "\n")
-    }
-
-    carry(rewritten, "41 of 41 labels")
-    expect not changes_in("new").is_empty()
-    for row in changes_in("new") {
-      [_, _, _, depth, _, old_depth, "changed", ""] = row.split(',').list() else panic("{row}")
-      expect meters.parse(depth) == meters.parse(old_depth).map(before => before - 1)
-    }
-  })
-}
-
-test "a position is rounded to the nearest millionth first, and a depth isn't" with scenarios {
-  with_survey("x,y,depth\n0.0009994,-0.0000005,4.9999999\n500.0009995,-0.0000006,5\n", () => {
-    save_and_quit(start("survey.csv out", "2 of 2 printed"))
-    expect rows_in("out", "selection.csv") == ["2,0,0,4.999,4.9", "3,500.001,-0.001,5,5.0"]
-  })
-}
-
-fn remove_tree(path: Path) { main_host().run_function(() => io.remove_tree(path)) }
-
-const saving_question = "Save the draft before quitting?"
-
 test "leaving saves the draft again if its folder was deleted after the last save" with scenarios {
   with_survey(cove, () => {
     program = start("survey.csv out", "3 of 6 printed")
@@ -1273,20 +1014,5 @@ test "a draft.json that has become a link counts as gone" with scenarios {
     put_link("draft.json", each(Target.all))
     leave(program, :closed_terminal)
     check_resumes("out/rescued-1", ["4 of 6 printed"])
-  })
-}
-
-test "at 60 columns, the harbor's counts, scale and tolerance are whole" with scenarios {
-  with_survey(harbor, () => {
-    program = start("survey.csv out", "41 of 3,750 printed")
-    drawn = program.terminal_output().size
-    program.resize(60, 24)
-    expect becomes_true(5s, () => program.terminal_output().size > drawn)
-
-    var pane = tui.Pane.new(60, 24, 0)
-    _ = pane.push(program.terminal_output().bytes[drawn..])
-    for part in ["26 open, 0 referred", "41 of 3,750 printed", "1:10,000", "tolerance 0.5 m"] {
-      expect pane.frame(0).text().contains(part)
-    }
   })
 }
