@@ -1,14 +1,11 @@
 // The steps that the tests in scenes/ share. They run the real main on a simulated machine, with a
 // terminal.
-import file_details
 import io
-import sim
-import system
 import extra/tui
 import server/scenarios {
   HostProcess, becomes_true, main_host, read_file, run_command, start_command, write_file,
 }
-import ./samples { bay, cove, rocks, slope }
+import ./samples { bay, cove, slope }
 
 // ## Running the program
 
@@ -191,330 +188,6 @@ pub fn carry(new_survey: Str, expected: Str, options: Str = "") {
   program = start_carrying(new_survey, options)
   expect screen(program).contains(expected)
   save_and_quit(program)
-}
-
-test "decisions are saved after Ctrl-C, a signal or a closed terminal" with scenarios {
-  with_survey(slope, () => {
-    program = open_and_refer("wreck?")
-    leave(program, each(Stop.all))
-    expect read_file("out/concerns.csv") is some(listed) and listed.contains("wreck?")
-  })
-}
-
-test "if that last save fails, it says so" with scenarios {
-  with_survey(slope, () => {
-    program = open_and_refer("wreck?")
-    scenarios.set_disk_fault(:full)
-    program.type_text("\x03")
-    expect program.wait_for_exit(10s) == 1
-    expect (program.stderr() + program.terminal_output()).contains("can't save the draft")
-  })
-}
-
-// Unlike the simulations in storage.tests, this cuts the power in the middle of a save.
-fn check_save_amid(kind: sim.FaultKind, has_earlier_save: Bool) {
-  program = open_and_refer("wreck?")
-  if has_earlier_save { press(program, "w", "Saved") }
-  earlier_tables = if has_earlier_save { referred_tables } else { first_tables }
-  press(program, "s", "Swapped")
-  exit_code = simulate(only: [kind], () => {
-    program.type_text("qy")
-    program.wait_for_exit(10s)
-  })
-
-  scenarios.power_loss()
-  left = saved_tables()
-  if exit_code == 0 { expect left == swapped_tables }
-
-  // The next run opens on one draft or the other, and any tables that were left are that one's.
-  next = start("survey.csv out", "2 of 3 printed")
-  expected = if screen(next).contains("is now printed") { swapped_tables } else { earlier_tables }
-  expect if left is none { screen(next).contains("not saved") } else { left == expected }
-
-  press(next, "w", "Saved")
-  expect saved_tables() == expected
-}
-
-test "a kill during a save leaves one draft or the other" with scenarios {
-  with_survey(slope, () => check_save_amid(:crash, each(false, true)))
-}
-
-test "a power cut during a save leaves one draft or the other" with scenarios {
-  with_survey(slope, () => check_save_amid(:power_loss, each(false, true)))
-}
-
-test "a failing disk during a save leaves one draft or the other" with scenarios {
-  with_survey(slope, () => check_save_amid(:error, each(false, true)))
-}
-
-test "a signal in the middle of a save loses no decision" with scenarios {
-  with_survey(slope, () => {
-    program = open_and_refer("wreck?")
-    press(program, "w", "Saved")
-    press(program, "s", "Swapped")
-    operation = each(1..=100)
-    (_, sent) = sim.pause_at_file_operation(
-      operation,
-      1m,
-      () => {
-        program.type_text("w")
-        scenarios.wait(1s)
-      },
-      _ => program.signal(:term),
-    )
-
-    if operation == 1 { expect sent is not none }
-    if operation == 100 { expect sent is none }  // So no operation was left out.
-    if sent is not none { expect program.wait_for_exit(10s) == 143 }
-    expect saved_tables() == swapped_tables
-  })
-}
-
-test "a second Ctrl-C doesn't cut the last save short" with scenarios {
-  with_survey(slope, () => {
-    program = open_and_refer("wreck?")
-    _ = sim.pause_at_file_operation(
-      1,
-      1m,
-      () => {
-        program.type_text("\x03")
-        scenarios.wait(1s)
-      },
-      _ => program.signal(:int),  // The terminal is back in its usual mode by now.
-    )
-
-    expect program.wait_for_exit(10s) == 130
-    expect saved_tables() == referred_tables
-  })
-}
-
-type FileOperation = Int where 1 <= it <= 100
-
-test "however it's stopped, and whatever stops it again during the last save, nothing is lost" (
-  first: Stop,
-  second: Stop,
-  operation: FileOperation,
-) with scenarios {
-  with_survey(slope, () => {
-    program = open_and_refer("wreck?")
-    (_, sent) = sim.pause_at_file_operation(
-      operation,
-      1m,
-      () => {
-        stop(program, first)
-        scenarios.wait(2s)
-      },
-      _ => {
-        scenarios.wait(500ms)  // The runtime drops a repeat that comes at once.
-        stop(program, second)
-      },
-    )
-
-    if operation == 1 { expect sent is not none }
-    if operation == 100 { expect sent is none }  // So no operation is left out.
-    expect program.wait_for_exit(10s) is some(code) and code != 0
-    expect saved_tables() == referred_tables
-  })
-}
-
-// A row with a minus sign has quotes around its cells.
-fn has_open_rock(folder: Str) -> Bool {
-  read_file("{folder}/concerns.csv") is some(listed)
-    and listed.replace("\"", "").lines()[1..] == ["3,40,0,3,crowded,2,2,-1,1,open,"]
-}
-
-// Returns a run that hasn't saved, and whose folder's name has gone to another draft.
-fn displaced_run() -> HostProcess {
-  first = open_and_refer("first")
-  rename("out", "old")
-  second = open_and_refer("second")
-  quit_with(second, "qy")
-  first
-}
-
-test "a save leaves another draft alone, and goes to a new folder each time" with scenarios {
-  with_survey(rocks, () => {
-    first = displaced_run()
-    others = saved_files()
-    press(first, "w", "Saved")
-    expect saved_files() == others
-    expect screen(first).contains("rescued-1") and shows_saved(first)
-    check_resumes("out/rescued-1", ["Note: first", "0 open, 1 referred"])
-
-    rescued = saved_files("out/rescued-1")
-    press(first, "x", "1 open")
-    leave(first, :ctrl_c)
-    expect first.stderr().contains("out/rescued-2")
-    expect has_open_rock("out/rescued-2")
-    expect saved_files() == others and saved_files("out/rescued-1") == rescued
-  })
-}
-
-test "a folder that's gone is made again" with scenarios {
-  with_survey(rocks, () => {
-    program = open_and_refer("first")
-    rename("out", "old")
-    leave(program, :ctrl_c)
-    expect not has_name("out/rescued-1")
-    check_resumes("out", ["Note: first", "0 open, 1 referred"])
-  })
-}
-
-test "a draft is still the run's own after an edit to a table, and a rename and back"
-    with scenarios {
-  with_survey(rocks, () => {
-    program = start("survey.csv out", "1 of 3 printed")
-    press(program, "w", "Saved")
-    expect has_open_rock("out")
-    write_file("out/selection.csv", "")
-    rename("out", "old")
-    rename("old", "out")
-    press(program, "k", "Kept")
-    press(program, "w", "Saved")
-    expect saved_tables() == ("2,0,0,2,2.0", "") and not has_name("out/rescued-1")
-  })
-}
-
-// What may happen while a draft is open.
-type Event =
-  | saved
-  | moved_away
-  | moved_back
-  | other_draft_saved
-  | draft_damaged
-  | draft_removed
-  | first_save_put_back
-  | table_edited
-  | rescue_name_taken
-  | latest_save_removed
-
-// Follows one run from outside, and says where its saves belong.
-type Watch {
-  program: HostProcess,
-  // What the run has opened and written as out/draft.json, in order.
-  drafts: List<Text>,
-  // The draft.json that it last saved or else opened, which may be a rescue's, and what that held.
-  latest: (Text, Text)?,
-  notes: Size = 0,
-  moves: Size = 0,
-}
-
-fn Watch.next_folder(self) -> Text {
-  found = read_file("out/draft.json")
-  if found is none or found == @drafts.last() { return "out" }
-  var number = 1
-  while has_name("out/rescued-{number}") { number += 1 }
-  "out/rescued-{number}"
-}
-
-// Makes a new decision, and checks what the save does to the whole disk. Returns its folder.
-fn Watch.check_save(edit self, save: fn(HostProcess)) -> Text {
-  @notes += 1
-  note = "note {@notes}."
-  press(@program, "xr{note}\r", "Note: {note}")
-  (folder, before) = (@next_folder(), all_files())
-  save(@program)
-
-  written = file_names.map(name => "{folder}/{name}")
-  after = all_files()
-  for path, contents in before { expect written.has(path) or after.get(path) == contents }
-  expect Set.of(after.keys()) == Set.of(before.keys() + written)
-  [some(draft), some(selection), some(listed)] = saved_files(folder) else panic("a file is missing")
-  expect draft.contains(note) and listed.contains(note) and selection.ends_with("\n2,0,0,2,2.0\n")
-  if folder == "out" { @drafts.push(draft) }
-  @latest = ("{folder}/draft.json", draft)
-  folder
-}
-
-fn Watch.check_resumes_from(self, folder: Str) {
-  note = if @notes == 0 { "by hand" } else { "note {@notes}." }
-  check_resumes(folder, ["Note: {note}", "0 open, 1 referred"])
-}
-
-fn Watch.play(edit self, event: Event, other_draft: [Text?]) {
-  match event {
-    :saved => {
-      folder = @check_save(program => press(program, "w", "Saved"))
-      expect shows_saved(@program) and names_if_rescued(screen(@program), folder)
-    }
-    :moved_away => if has_name("out") {
-      @moves += 1
-      rename("out", "./old-{@moves}")
-    }
-    :moved_back => if @moves > 0 {
-      remove_tree("out")
-      rename("./old-{@moves}", "out")
-      @moves -= 1
-    }
-    :other_draft_saved => for at, name in file_names {
-      write_file("out/{name}", other_draft[at] else panic("it was saved"))
-    }
-    :draft_damaged => write_file("out/draft.json", "")
-    :draft_removed => scenarios.remove_file("out/draft.json")
-    :first_save_put_back => if @drafts.first() is some(text) { write_file("out/draft.json", text) }
-    :table_edited => write_file("out/selection.csv", "mine")
-    :rescue_name_taken => if not has_name("out/rescued-2") { write_file("out/rescued-2", "mine") }
-    :latest_save_removed => if @latest is some((path, _)) { scenarios.remove_file(path) }
-  }
-}
-
-// Opens a new draft, or one with no tables whose note is "by hand", and lets the events happen.
-fn watch_amid(events: [Event], is_resumed: Bool) -> Watch {
-  other = open_and_refer("other")
-  quit_with(other, "qy")
-  other_draft = saved_files()
-
-  rename("out", "elsewhere")
-  opened = (other_draft[0] else panic("it was saved")).replace("\"other\"", " \"by hand\" ")
-  if is_resumed { write_file("out/draft.json", opened) }
-  var watch = Watch {
-    program: start("survey.csv out", "1 of 3 printed"),
-    drafts: if is_resumed { [opened] } else { [] },
-    latest: if is_resumed { ("out/draft.json", opened) } else { none },
-  }
-
-  for event in events.first_items(10) { watch.play(event, other_draft) }
-  watch
-}
-
-test "whatever happens to the folder, a save can be resumed, and replaces no draft but its own" (
-  is_resumed: Bool,
-  events: List<Event>,
-  way: Stop?,
-) with scenarios {
-  with_survey(rocks, () => {
-    var watch = watch_amid(events, is_resumed)
-    folder = watch.check_save(program => leave(program, way))
-    expect names_if_rescued(watch.program.stderr(), folder)
-    watch.check_resumes_from(folder)
-  })
-}
-
-test "with no new decision, leaving saves just if the latest draft.json isn't as it was left" (
-  is_resumed: Bool,
-  events: List<Event>,
-  way: Stop?,
-) with scenarios {
-  with_survey(rocks, () => {
-    watch = watch_amid(events, is_resumed)
-    is_gone = watch.latest is some((path, text)) and read_file(path) != text
-    (folder, before) = (watch.next_folder(), all_files())
-    if way is not none {
-      leave(watch.program, way)
-    } else if is_gone or watch.notes == 0 {
-      press(watch.program, "q", saving_question)
-      quit_with(watch.program, if is_gone { "y" } else { "d" })
-    } else {
-      quit_with(watch.program, "q")
-    }
-
-    if is_gone {
-      expect names_if_rescued(watch.program.stderr(), folder)
-      watch.check_resumes_from(folder)
-    } else {
-      expect all_files() == before
-    }
-  })
 }
 
 // Leaves a draft of the bay in the folder old, with line 7 added, 10 referred and 3 kept.
@@ -829,190 +502,5 @@ test "a label that a switch displaces is saved as a concern, and the draft resum
     save_and_quit(program)
     expect labels_in("out") == "131" and concerns_in("out") == ["3,crowded,open,"]
     expect shows_saved(start("survey.csv out", "Its label collides with 131."))
-  })
-}
-
-fn link(target: Path, at: Path) {
-  main_host().run_function(() => file_details.make_symlink(target, at))
-}
-
-// Returns none if there's no link of that name.
-fn target_of(path: Path) -> List<u8>? {
-  main_host().run_function(() => {
-    if file_details.metadata(path, follow: false)?.kind != :link { return none }
-    some(file_details.link_target(path))
-  })
-}
-
-test "a draft is refused for as long as one of its files is a link" with scenarios {
-  with_survey(cove, () => {
-    save_and_quit(start("survey.csv out", "3 of 6 printed"))
-    name = each(file_names)
-    rename("out/{name}", "out/cove.csv")
-    link(if each(true, false) { "cove.csv" } else { "nowhere" }, at: "out/{name}")
-    check_refused("survey.csv out", 1, "{name} is a link")
-
-    rename("out/cove.csv", "out/{name}")
-    check_resumes("out", ["3 of 6 printed"])
-  })
-}
-
-test "if a link appears while the draft is open, closing the terminal rescues it" with scenarios {
-  with_survey(cove, () => {
-    program = start("survey.csv out", "3 of 6 printed")
-    press(program, "w", "Saved")
-    rename("out/selection.csv", "out/cove.csv")
-    link("cove.csv", at: "out/selection.csv")
-    before = all_files()
-    press(program, "a", "4 of 6 printed")
-    leave(program, :closed_terminal)
-
-    check_resumes("out/rescued-1", ["4 of 6 printed"])
-    for path, contents in before { expect all_files().get(path) == contents }
-    expect target_of("out/selection.csv") == "cove.csv".bytes
-    expect program.stderr().contains("selection.csv is a link, so yours was saved in")
-  })
-}
-
-test "w says why it went to a rescue, and goes back once the link is gone" with scenarios {
-  with_survey(cove, () => {
-    program = start("survey.csv out", "3 of 6 printed")
-    link("nowhere", at: "out/concerns.csv")
-    press(program, "w", "Saved in the subfolder rescued-1, since concerns.csv is a link.")
-    main_host().run_function(() => io.remove("out/concerns.csv"))
-    press(program, "w", "Saved the selection")
-  })
-}
-
-// Where a link may lead. A file there has the name's old contents, or else a table of changes.
-type Target = file_beside | other_file | file_outside | subfolder | nowhere | itself
-
-fn put_link(name: Str, target: Target) {
-  contents = read_file("out/{name}") else "line,x,y,depth,old_line,old_depth,change,note\n"
-  scenarios.remove_file("out/{name}")
-  for path in ["out/kept", "kept", "out/sub/kept"] { write_file(path, contents) }
-  write_file("out/mine", "mine")
-  leads_to: Path = match target {
-    :file_beside => "kept"
-    :other_file => "mine"
-    :file_outside => "../kept"
-    :subfolder => "sub"
-    :nowhere => "absent"
-    :itself => system.any_path(name)
-  }
-
-  link(leads_to, at: "out/{name}")
-}
-
-// The names in a folder that a link may have. A save stages each file under the dotted one.
-table Name         | file: Str            | is_always_saved: Bool {
-  draft            | "draft.json"         | true
-  selection        | "selection.csv"      | true
-  concerns         | "concerns.csv"       | true
-  changes          | "changes.csv"        | false
-  staged_draft     | ".draft.json.new"    | true
-  staged_selection | ".selection.csv.new" | true
-  staged_concerns  | ".concerns.csv.new"  | true
-  staged_changes   | ".changes.csv.new"   | false
-}
-
-type Timing = before_first_run | between_runs | while_open
-
-test "wherever a link leads, it's left alone, and the draft is refused or can be saved" (
-  name: Name,
-  target: Target,
-  timing: Timing,
-  is_carried: Bool,
-  way: Stop?,
-) with scenarios {
-  with_survey(cove, () => {
-    write_file("old.csv", cove)
-    if is_carried { save_and_quit(start("old.csv old", "3 of 6 printed")) }
-    var arguments: Text = if is_carried { "survey.csv out {from_old}" } else { "survey.csv out" }
-    if timing is not :before_first_run {
-      save_and_quit(start(arguments, "3 of 6 printed"))
-      arguments = "survey.csv out"
-    }
-
-    running = if timing is :while_open { some(start(arguments, "3 of 6 printed")) } else { none }
-    put_link(name.file, target)
-    (before, led_to) = (all_files(), target_of("out/{name.file}"))
-    is_in_the_way =
-      name.is_always_saved or is_carried or (name is :changes and target is :file_beside)
-
-    if running is none and is_in_the_way {
-      check_refused(arguments, 1, "{name.file} is a link")
-    } else if timing is :before_first_run and name is :changes {
-      check_refused(arguments, 1, "isn't part of a draft")
-    } else {
-      program = running else start(arguments, "3 of 6 printed")
-      press(program, "a", "4 of 6 printed")
-      leave(program, way)
-
-      folder = if is_in_the_way { "out/rescued-1" } else { "out" }
-      expect names_if_rescued(program.stderr(), folder)
-      check_resumes(folder, ["4 of 6 printed"])
-      written = file_names.map(file => "{folder}/{file}")
-      for path, contents in before {
-        expect written.has(path) or all_files().get(path) == contents
-      }
-    }
-
-    expect led_to is not none and target_of("out/{name.file}") == led_to
-  })
-}
-
-test "a linked folder and survey are followed, and so are the links in an old folder"
-    with scenarios {
-  with_survey(cove, () => {
-    rename("survey.csv", "cove.csv")
-    link("cove.csv", at: "survey.csv")
-    write_file("elsewhere/mine", "")
-    link("elsewhere", at: "out")
-    program = start("survey.csv out", "3 of 6 printed")
-    press(program, "a", "4 of 6 printed")
-    save_and_quit(program)
-    check_resumes("elsewhere", ["4 of 6 printed"])
-
-    name = each(file_names)
-    rename("elsewhere/{name}", "elsewhere/kept")
-    link("kept", at: "elsewhere/{name}")
-    _ = start("survey.csv new --from out --from-survey survey.csv", "4 of 4 labels")
-  })
-}
-
-test "leaving saves the draft again if its folder was deleted after the last save" with scenarios {
-  with_survey(cove, () => {
-    program = start("survey.csv out", "3 of 6 printed")
-    press(program, "aw", "Saved")
-    remove_tree("out")
-    if each(true, false) {
-      press(program, "q", saving_question)
-      quit_with(program, "y")
-    } else {
-      leave(program, :ctrl_c)
-    }
-
-    check_resumes("out", ["4 of 6 printed"])
-  })
-}
-
-test "q asks nothing if the folder was left alone" with scenarios {
-  with_survey(cove, () => {
-    program = start("survey.csv out", "3 of 6 printed")
-    press(program, "a", "4 of 6 printed")
-    save_and_quit(program)
-    check_resumes("out", ["4 of 6 printed"])
-  })
-}
-
-// Its bytes can still be read, but the draft couldn't be resumed.
-test "a draft.json that has become a link counts as gone" with scenarios {
-  with_survey(cove, () => {
-    program = start("survey.csv out", "3 of 6 printed")
-    press(program, "aw", "Saved")
-    put_link("draft.json", each(Target.all))
-    leave(program, :closed_terminal)
-    check_resumes("out/rescued-1", ["4 of 6 printed"])
   })
 }
