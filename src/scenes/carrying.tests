@@ -1,9 +1,9 @@
 // Carrying a draft over, with --from and --from-survey.
 import server/scenarios { read_file, run_command, write_file }
 import ../main {
-  all_files, carry, changes_in, check_refused, concerns_in, from_old, has_name, leave, press,
-  printed_in, rename, rows_in, save_and_quit, saved_files, screen, shows_saved, start,
-  start_carrying, with_survey,
+  all_files, carry, changes_in, check_refused, concerns_in, from_old, has_name, leave,
+  open_and_refer, press, printed_in, rename, rows_in, save_and_quit, saved_files, screen,
+  shows_saved, start, start_carrying, with_survey,
 }
 import ../samples { bay, slope }
 
@@ -85,6 +85,18 @@ test "a referred sounding that rises by more than the tolerance is open again" w
     carry(bay.replace("780,0,7", "780,0,{depth}"), counts)
     expect concerns_in("new") == [concern]
     expect changes_in("new") == ["10,780,0,{depth},10,7,changed,wreck?"]
+  })
+}
+
+test "a referred sounding stays referred when a correction makes it a hidden shallow"
+    with scenarios {
+  rows = "x,y,depth\n0,0,4\n40,0,5\n50,0,12\n1000,0,1\n"
+  with_survey(rows, () => {
+    save_and_quit(open_and_refer("  rock?  "))
+    write_file("new.csv", rows.replace("0,0,4", "0,0,9"))
+    save_and_quit(start("new.csv new --from out --from-survey survey.csv", "0 open, 1 referred"))
+    expect rows_in("new", "concerns.csv") == ["3,40,0,5,hidden shallow,2,9,4,1,referred,rock?"]
+    expect changes_in("new") == ["2,0,0,9,2,4,changed,"]
   })
 }
 

@@ -1,8 +1,8 @@
 // Switching the labels to feet.
 import server/scenarios { HostProcess, read_file, write_file }
 import ../main {
-  changes_in, concerns_in, labels_in, leave, press, save_and_quit, saved_files, screen, shows_saved,
-  start, with_survey,
+  changes_in, concerns_in, labels_in, leave, press, rows_in, save_and_quit, saved_files, screen,
+  shows_saved, start, with_survey,
 }
 import ../samples { cove, slope }
 
@@ -37,6 +37,13 @@ test "f works with an empty queue, and rounds every depth toward shallower water
     expect screen(program).contains("Nothing is left") and screen(program).contains("[-29528]")
     save_and_quit(program)
     expect labels_in("out") == "10 9 0 0 -1 -5 150 39370 -29528"
+  })
+}
+
+test "a depth that was converted from whole feet can print a foot short" with scenarios {
+  with_survey("x,y,depth\n0,0,1.8288\n500,0,1.524\n", () => {
+    save_and_quit(start_in_feet())
+    expect rows_in("out", "selection.csv") == ["2,0,0,1.828,5", "3,500,0,1.524,5"]
   })
 }
 

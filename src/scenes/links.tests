@@ -4,8 +4,8 @@ import io
 import system
 import server/scenarios { main_host, read_file, write_file }
 import ../main {
-  Stop, all_files, check_refused, check_resumes, file_names, from_old, leave, names_if_rescued,
-  press, rename, save_and_quit, start, with_survey,
+  Stop, all_files, check_refused, check_resumes, file_names, from_old, has_name, leave,
+  names_if_rescued, press, quit_with, rename, save_and_quit, start, with_survey,
 }
 import ../samples { cove }
 
@@ -81,6 +81,22 @@ test "w says why it went to a rescue, and goes back once the link is gone" with 
   })
 }
 
+test "leaving doesn't look at the tables, so one that has become a link is found on resuming"
+    with scenarios {
+  with_survey(cove, () => {
+    program = start("survey.csv out", "3 of 6 printed")
+    press(program, "aw", "Saved")
+    rename("out/selection.csv", "out/cove.csv")
+    link("cove.csv", at: "out/selection.csv")
+    quit_with(program, "q")
+    expect not has_name("out/rescued-1")
+    check_refused("survey.csv out", 1, "selection.csv is a link")
+
+    rename("out/cove.csv", "out/selection.csv")
+    check_resumes("out", ["4 of 6 printed"])
+  })
+}
+
 // Its bytes can still be read, but the draft couldn't be resumed.
 test "a draft.json that has become a link counts as gone" with scenarios {
   with_survey(cove, () => {
@@ -147,6 +163,26 @@ test "wherever a link leads, it's left alone, and the draft is refused or can be
     }
 
     expect led_to is not none and target_of("out/{name.file}") == led_to
+  })
+}
+
+test "of several things that are wrong with a folder, the same one is always told" with scenarios {
+  with_survey(cove, () => {
+    save_and_quit(start("survey.csv old", "3 of 6 printed"))
+    carrying = "--from old --from-survey survey.csv"
+    save_and_quit(start("survey.csv out {carrying}", "carried over"))
+
+    put_link("changes.csv", :nowhere)
+    check_refused("survey.csv out", 1, "changes.csv is a link")
+    check_refused("survey.csv out {carrying}", 1, "changes.csv is a link")
+    check_refused("survey.csv out --scale 9000", 1, "that draft was made with")
+    write_file("out/draft.json", "")
+    check_refused("survey.csv out", 1, "its draft.json is damaged")
+
+    for name in [".draft.json.new", "concerns.csv", "selection.csv", "draft.json"] {
+      put_link(name, :nowhere)
+      check_refused("survey.csv out", 1, "soundings: can't use the folder: {name} is a link\n")
+    }
   })
 }
 

@@ -2,7 +2,7 @@
 import server/scenarios { run_command, write_file }
 import ../main {
   carry, changes_in, check_refused, from_old, quit_with, rows_in, save_and_quit, saved_files,
-  saved_tables, start, with_survey,
+  saved_tables, screen, start, with_survey,
 }
 import ../meters
 import ../samples { harbor, slope, with_full_digits }
@@ -124,5 +124,34 @@ test "the harbor keeps its labels when it's rewritten with full floating-point d
       [_, _, _, depth, _, old_depth, "changed", ""] = row.split(',').list() else panic("{row}")
       expect meters.parse(depth) == meters.parse(old_depth).map(before => before - 1)
     }
+  })
+}
+
+test "a draft is damaged if its labels overlap now that positions are rounded that way"
+    with scenarios {
+  with_survey("x,y,depth\n0.0009999,0,4\n60,0,5\n", () => {
+    // The program wrote this while it only rounded positions down.
+    draft = `{"survey_sha256":"00ebe6c0fff33f28f4081e225ea412c7be8034a1bdd4baadbf49f25b8f4ca432",`
+      + `"choices":{"rules":{"scale":10000,"tolerance":500,"spacing":1},`
+      + `"printed":[2,3],"crowded":[],"referrals":[]}}`
+    write_file("old/draft.json", draft + "\n")
+    check_refused("survey.csv old", 1, "its draft.json is damaged")
+    check_refused(
+      "survey.csv new --from old --from-survey survey.csv",
+      1,
+      "its draft.json is damaged",
+    )
+
+    program = start("survey.csv new --spacing 1", "1 of 2 printed")
+    expect screen(program).contains("Spot 1 of 1: crowded")
+  })
+}
+
+test "a survey of heights is taken as it stands" with scenarios {
+  with_survey("x,y,depth\n0,0,-12\n100,0,-0.8\n", () => {
+    program = start("survey.csv out", "1 of 2 printed")
+    expect screen(program).contains("Nothing is left to ask about.")
+    save_and_quit(program)
+    expect saved_tables() == ("2,0,0,-12,-12.0", "")
   })
 }
