@@ -11,6 +11,7 @@ import extra/term_ui as ui
 import ./app { App, Saving }
 import ./carrying { carry_over }
 import ./draft { Draft }
+import ./draft_json
 import ./labels { Scale }
 import ./meters { Meters }
 import ./rules { Rules, Spacing }
@@ -111,8 +112,7 @@ fn read_old_draft(file: Path, path: Path) -> Draft {
   } catch e {
     message: LogLine = match e {
       io.Error { reason: :busy, .. } => "the old draft is open in another run"
-      io.Error(reason) => "can't use the old folder: {reason}"
-      storage.Problem(problem) => "can't use the old folder: {problem}"
+      else => "can't use the old folder: {e}"
     }
 
     fail Failure { message }
@@ -227,10 +227,11 @@ fn main() -> u8 {
   ending = run(options) catch e {
     return match e {
       Failure(failure) => io.report(1, "soundings: {failure.message}")
-      storage.Problem(problem) if problem is :other_survey => {
+      draft_json.Problem(problem) if problem is :other_survey => {
         advice: LogLine = "To carry it over, give a new folder, with --from and --from-survey"
         io.report(1, "soundings: can't use the folder: {problem}. {advice}")
       }
+      draft_json.Problem(problem) => io.report(1, "soundings: can't use the folder: {problem}")
       storage.Problem(problem) => io.report(1, "soundings: can't use the folder: {problem}")
       storage.Obstacle(link) => io.report(1, "soundings: can't use the folder: {link}")
       io.Error(reason) => io.report(1, "soundings: can't use the folder: {reason}")

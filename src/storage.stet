@@ -1,22 +1,16 @@
 // The folder that a draft is saved in: the tables to hand on, and a file to resume from.
-import codec
 import file_details
 import io
-import json { Json }
-import sha256
 import system
-import ./draft { Choices, Draft, are_alike, choices_settle_a_draft, describes }
+import ./draft { Draft }
+import ./draft_json { digest }
 import ./reports
 import ./sounding { Sounding }
-import ./survey { has_distinct_lines }
 
 const draft_file = "draft.json"
 const changes_file = "changes.csv"
 const concerns_file = "concerns.csv"
 const selection_file = "selection.csv"
-
-data Saved { survey_sha256: Text, choices: Choices }
-Saved is Json { is_saved = true }
 
 pub type Storage {
   pub readonly folder: Path,
@@ -45,16 +39,12 @@ pub Obstacle is Shown {
   }
 }
 
-fn digest(contents: [u8]) -> Text { codec.hex(sha256.sha256(contents)) }
-
 pub fn Storage.new(take folder: Path, survey_file: [u8]) -> Storage {
   Storage { folder, survey_sha256: digest(survey_file) }
 }
 
 pub table Problem | message: LogLine {
   other_files     | "it has a selection.csv, concerns.csv or changes.csv that isn't part of a draft"
-  other_survey    | "its draft was made from another survey, or the survey has been changed"
-  damaged         | "its draft.json is damaged"
   has_draft       | "it already has a draft. To resume that, leave out --from and --from-survey"
 }
 
@@ -69,7 +59,7 @@ pub fn Storage.load(edit self, soundings: [Sounding]) -> Draft? {
     return none
   }
 
-  opened = @decode(contents, soundings)
+  opened = draft_json.decode(contents, soundings, @survey_sha256)
   found = digest(contents)
   (@own_drafts, @latest_draft) = ([found], found)
   opened
@@ -100,29 +90,6 @@ fn Storage.link_in_the_way(self, is_carried: Bool) -> Text? {
 fn is_link(path: Path) -> Bool {
   found = file_details.metadata(path, follow: false) catch io.Error { reason: :denied, .. } { none }
   found?.kind == :link
-}
-
-fn Storage.encode(self, current: Draft) -> Text {
-  json.encode(Saved { survey_sha256: @survey_sha256, choices: current.choices() }) + "\n"
-}
-
-fn Storage.decode(self, contents: [u8], soundings: [Sounding]) -> Draft {
-  saved = json.decode_saved<Saved>(contents) catch json.Error(_) { fail Problem.damaged }
-  if saved.survey_sha256 != @survey_sha256 { fail Problem.other_survey }
-  Draft.resume(soundings, saved.choices) else fail Problem.damaged
-}
-
-// **A resumed draft has the tolerance, unit, labels, referrals and changes that were saved.**
-pub proof fn resumes_as_saved(folder: Storage, current: Draft) {
-  require has_distinct_lines(current.chart.survey.value)
-  claim if folder.decode(folder.encode(current), current.chart.survey.value) returns resumed {
-    are_alike(resumed, current)
-  } by {
-    if folder.decode(folder.encode(current), current.chart.survey.value) returns resumed {
-      prove describes(current.choices(), resumed)
-      choices_settle_a_draft(current.choices(), resumed, current)
-    }
-  }
 }
 
 fn Storage.has(self, name: Str) -> Bool { io.exists("{@folder}/{name}") }
@@ -167,7 +134,7 @@ pub fn Storage.has_tables_of(self, current: Draft) -> Bool {
 // Saves in the folder, or in a new one inside it if a link or another draft has taken this one's
 // place. The lock doesn't prevent another draft, since it goes with a folder that's renamed.
 pub fn Storage.save(edit self, current: Draft) {
-  text = @encode(current)
+  text = draft_json.encode(current, @survey_sha256)
   written = digest(text)
   files = [(draft_file, text)] + tables_of(current)
   occupant = @occupant(is_carried: current.changes is not none)

@@ -1,6 +1,7 @@
 import sim
 import system { FakeDisk, FakeLog }
 import ./carrying { carry_over }
+import ./draft { Choices }
 import ./rules { Rules }
 import ./samples { slope }
 import ./survey
@@ -68,7 +69,8 @@ test "a draft that wasn't carried over is saved just as it was before any could 
     + `"crowded":[],"referrals":[]}`
   text = `{"survey_sha256":"` + digest(slope) + `","choices":` + choices + "}\n"
   io.save("out/draft.json", text)
-  expect loaded() == first_draft().choices() and storage().encode(first_draft()) == text
+  expect loaded() == first_draft().choices()
+    and draft_json.encode(first_draft(), digest(slope)) == text
 }
 
 test "a draft in feet is saved and loaded in feet, and no other unit is taken" {
@@ -78,14 +80,14 @@ test "a draft in feet is saved and loaded in feet, and no other unit is taken" {
   expect io.read_text("out/selection.csv") == "line,x,y,depth,label_ft\n2,0,0,2,6\n4,0,130,9,29\n"
 
   io.save("out/draft.json", io.read_text("out/draft.json").replace("feet", "fathoms"))
-  expect loaded() fails Problem.damaged
+  expect loaded() fails draft_json.Problem.damaged
 }
 
 test "changes that couldn't have come from carrying are refused as damaged" {
   _ = after_saving(carried_draft())
   (good, bad) = each((`"changed","line":4`, `"changed","line":7`), ("changed", "gone"))
   io.save("out/draft.json", io.read_text("out/draft.json").replace(good, bad))
-  expect loaded() fails Problem.damaged
+  expect loaded() fails draft_json.Problem.damaged
 }
 
 test "a save removes another draft's changes.csv, but no other file of that name" {
@@ -102,14 +104,14 @@ test "a draft of another survey is refused" {
   _ = after_saving(first_draft())
   changed = slope.replace("0,90,5", "0,90,1")
   var folder = Storage.new("out", changed)
-  expect folder.load(survey.parse(changed)) fails Problem.other_survey
+  expect folder.load(survey.parse(changed)) fails draft_json.Problem.other_survey
 }
 
 test "a damaged draft is refused" {
   _ = after_saving(first_draft())
   (good, bad) = each(("[2,4]", "[2,7]"), ("10000", "100000"), ("500", "-1"), ("}}", "}"))
   io.save("out/draft.json", io.read_text("out/draft.json").replace(good, bad))
-  expect loaded() fails Problem.damaged
+  expect loaded() fails draft_json.Problem.damaged
 }
 
 test "someone else's tables aren't taken over" {
@@ -203,7 +205,7 @@ fn holds(name: Str, text: Str) -> Bool {
 fn check_save_amid_faults(except: [sim.FaultKind] = [], replay: Str = "") {
   drafts = [first_draft(), second_draft()]
   tables = drafts.map(each => (reports.selection_table(each), reports.concerns_table(each)))
-  texts = drafts.map(each => storage().encode(each))
+  texts = drafts.map(each => draft_json.encode(each, digest(slope)))
   for (name, text) in [
     (draft_file, texts[0]),
     (selection_file, tables[0].0),
