@@ -15,6 +15,7 @@ import ./draft_json
 import ./labels { Scale }
 import ./meters { Meters }
 import ./rules { Rules, Spacing }
+import ./saved_files { tables_of, tables_of_every_draft }
 import ./sounding { Sounding }
 import ./storage { Rescue, Storage }
 import ./survey { LineBreaks }
@@ -174,7 +175,7 @@ fn open(options: Options) -> (Work, io.Lock) {
     // This comes before the lock, so that no folder is made if it's refused.
     app = begin_from(old_draft, soundings, options)
     held = lock(folder.folder)
-    folder.check_for_links(is_carried: true)
+    folder.check_for_links(tables_of(app.draft.value))
     folder.check_is_unused()
     return (Work { app, folder }, held)
   }
@@ -183,9 +184,9 @@ fn open(options: Options) -> (Work, io.Lock) {
 
   // A link can make a draft look missing or damaged, so that's said first. But only the draft can
   // tell whether its saves write changes.csv.
-  folder.check_for_links(is_carried: false)
+  folder.check_for_links(tables_of_every_draft)
   app = resume_or_begin(soundings, edit folder, options)
-  if app.draft.changes is not none { folder.check_for_links(is_carried: true) }
+  folder.check_for_links(tables_of(app.draft.value))
   (Work { app, folder }, held)
 }
 

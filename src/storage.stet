@@ -5,12 +5,8 @@ import system
 import ./draft { Draft }
 import ./draft_json { digest }
 import ./reports
+import ./saved_files { Files, Table, changes_file, draft_file, names_touched, tables_of }
 import ./sounding { Sounding }
-
-const draft_file = "draft.json"
-const changes_file = "changes.csv"
-const concerns_file = "concerns.csv"
-const selection_file = "selection.csv"
 
 pub type Storage {
   pub readonly folder: Path,
@@ -71,15 +67,13 @@ pub fn Storage.check_is_unused(self) {
   if @has_any_table() { fail Problem.other_files }
 }
 
-// Fails if a save would replace or remove a symbolic link.
-pub fn Storage.check_for_links(self, is_carried: Bool) {
-  if @link_in_the_way(is_carried) is some(name) { fail Obstacle.link(name) }
+// Fails if a save with these tables would replace or remove a symbolic link.
+pub fn Storage.check_for_links(self, tables: [Table]) {
+  if @link_in_the_way(tables) is some(name) { fail Obstacle.link(name) }
 }
 
-fn Storage.link_in_the_way(self, is_carried: Bool) -> Text? {
-  var names: List<Text> = [draft_file, selection_file, concerns_file]
-  if is_carried { names.push(changes_file) }
-  for name in names + names.map(each => staged(each)) {
+fn Storage.link_in_the_way(self, tables: [Table]) -> Text? {
+  for name in names_touched(tables) {
     if is_link("{@folder}/{name}") { return name }
   }
 
@@ -94,17 +88,7 @@ fn is_link(path: Path) -> Bool {
 
 fn Storage.has(self, name: Str) -> Bool { io.exists("{@folder}/{name}") }
 
-fn Storage.has_any_table(self) -> Bool {
-  @has(selection_file) or @has(concerns_file) or @has(changes_file)
-}
-
-// The selection comes last, as `replace_files` needs.
-fn tables_of(current: Draft) -> List<(Str, Text)> {
-  var tables: List<(Str, Text)> = [(concerns_file, reports.concerns_table(current))]
-  if reports.changes_table(current) is some(text) { tables.push((changes_file, text)) }
-  tables.push((selection_file, reports.selection_table(current)))
-  tables
-}
+fn Storage.has_any_table(self) -> Bool { Table.all.any(each => @has(each.file)) }
 
 // Returns true if this draft has no table of changes, and the folder has another draft's.
 fn Storage.has_stray_changes(self, current: Draft) -> Bool {
@@ -124,7 +108,7 @@ fn Storage.has_changes_table(self) -> Bool {
 // Returns true if the tables can be read, and are just what a save of this draft would leave.
 pub fn Storage.has_tables_of(self, current: Draft) -> Bool {
   {
-    tables_of(current).all(((name, text)) => io.read("{@folder}/{name}") == text)
+    tables_of(current).all(each => io.read("{@folder}/{each.file}") == each.contents(current))
       and not @has_stray_changes(current)
   } catch _ {
     false
@@ -136,23 +120,23 @@ pub fn Storage.has_tables_of(self, current: Draft) -> Bool {
 pub fn Storage.save(edit self, current: Draft) {
   text = draft_json.encode(current, @survey_sha256)
   written = digest(text)
-  files = [(draft_file, text)] + tables_of(current)
-  occupant = @occupant(is_carried: current.changes is not none)
+  files = Files.new(current, text)
+  occupant = @occupant(tables_of(current))
   if occupant is :obstacle(cause) {
     name = @make_rescue_folder()
-    stage_files("{@folder}/{name}", files)
-    replace_files("{@folder}/{name}", files)
+    files.stage("{@folder}/{name}")
+    files.replace("{@folder}/{name}")
     (@latest_draft, @rescue) = (written, Rescue { name, cause })
     return
   }
 
   if occupant is :no_draft { io.make_folders(@folder) }
-  stage_files(@folder, files)
+  files.stage(@folder)
   if @has_stray_changes(current) { io.remove("{@folder}/{changes_file}") }
 
   // A failure from here on may leave either draft.json.
   @own_drafts.push(written)
-  replace_files(@folder, files)
+  files.replace(@folder)
   (@own_drafts, @latest_draft, @rescue) = ([written], written, none)
 }
 
@@ -167,8 +151,8 @@ pub fn Storage.has_lost_draft(self) -> Bool {
 
 type Occupant = no_draft | own_draft | obstacle(Obstacle)
 
-fn Storage.occupant(self, is_carried: Bool) -> Occupant {
-  if @link_in_the_way(is_carried) is some(name) { return :obstacle(:link(name)) }
+fn Storage.occupant(self, tables: [Table]) -> Occupant {
+  if @link_in_the_way(tables) is some(name) { return :obstacle(:link(name)) }
   contents = io.read("{@folder}/{draft_file}") catch e {
     match e.reason {
       :missing => return :no_draft
@@ -192,22 +176,4 @@ fn Storage.make_rescue_folder(self) -> Text {
 
     return name
   }
-}
-
-// Returns the name that a file is written under, before it takes its own.
-fn staged(name: Str) -> Text { ".{name}.new" }
-
-// All of the writing comes first, so that a full disk leaves the last save as it was.
-fn stage_files(folder: Path, files: [(Str, Text)]) {
-  for (name, text) in files {
-    io.remove("{folder}/{staged(name)}")
-    io.stage("{folder}/{name}", text, at: "{folder}/{staged(name)}")
-  }
-}
-
-// Several files can't be replaced in one step. So the selection is the first to go and the last to
-// come back, and is never there beside a table of another draft.
-fn replace_files(folder: Path, files: [(Str, Text)]) {
-  io.remove("{folder}/{selection_file}")
-  for (name, _) in files { io.rename("{folder}/{staged(name)}", "{folder}/{name}") }
 }

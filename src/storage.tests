@@ -4,6 +4,7 @@ import ./carrying { carry_over }
 import ./draft { Choices }
 import ./rules { Rules }
 import ./samples { slope }
+import ./saved_files { concerns_file, selection_file }
 import ./survey
 
 fn disk_with_folder() -> FakeDisk {
