@@ -12,12 +12,13 @@ import ./app { App, Saving }
 import ./carrying { carry_over }
 import ./draft { Draft }
 import ./draft_json
+import ./inspection
 import ./labels { Scale }
 import ./meters { Meters }
 import ./rules { Rules, Spacing }
 import ./saved_files { tables_of, tables_of_every_draft }
 import ./sounding { Sounding }
-import ./storage { Rescue, Storage }
+import ./storage { SavedDraft, Storage }
 import ./survey { LineBreaks }
 import ./view
 import ./wording
@@ -158,7 +159,7 @@ fn resume_or_begin(take soundings: List<Sounding>, edit folder: Storage, options
     fail Failure { message: "that draft was made with {used}. To change those, use a new folder" }
   }
 
-  saving: Saving = if folder.has_tables_of(saved) { :saved } else { :unwritten }
+  saving: Saving = if inspection.has_tables_of(folder.folder, saved) { :saved } else { :unwritten }
   App.new(saved, saving)
 }
 
@@ -175,8 +176,8 @@ fn open(options: Options) -> (Work, io.Lock) {
     // This comes before the lock, so that no folder is made if it's refused.
     app = begin_from(old_draft, soundings, options)
     held = lock(folder.folder)
-    folder.check_for_links(tables_of(app.draft.value))
-    folder.check_is_unused()
+    inspection.check_for_links(folder.folder, tables_of(app.draft.value))
+    inspection.check_is_unused(folder.folder)
     return (Work { app, folder }, held)
   }
 
@@ -184,9 +185,9 @@ fn open(options: Options) -> (Work, io.Lock) {
 
   // A link can make a draft look missing or damaged, so that's said first. But only the draft can
   // tell whether its saves write changes.csv.
-  folder.check_for_links(tables_of_every_draft)
+  inspection.check_for_links(folder.folder, tables_of_every_draft)
   app = resume_or_begin(soundings, edit folder, options)
-  folder.check_for_links(tables_of(app.draft.value))
+  inspection.check_for_links(folder.folder, tables_of(app.draft.value))
   (Work { app, folder }, held)
 }
 
@@ -214,9 +215,8 @@ fn run(options: Options) -> ui.Ending {
     }
 
     // Even after a save that she asked for, since the screen may have closed before she read it.
-    if work.folder.rescue is some(Rescue { name, cause }) {
-      rescue: Path = "{work.folder.folder}/{name}"
-      Log.line("soundings: {cause}, so yours was saved in {rescue.display()}")
+    if work.folder.latest is some(SavedDraft { folder, rescue: some(rescue), .. }) {
+      Log.line("soundings: {rescue.cause}, so yours was saved in {folder.display()}")
     }
 
     ending
@@ -233,8 +233,7 @@ fn main() -> u8 {
         io.report(1, "soundings: can't use the folder: {problem}. {advice}")
       }
       draft_json.Problem(problem) => io.report(1, "soundings: can't use the folder: {problem}")
-      storage.Problem(problem) => io.report(1, "soundings: can't use the folder: {problem}")
-      storage.Obstacle(link) => io.report(1, "soundings: can't use the folder: {link}")
+      inspection.Problem(problem) => io.report(1, "soundings: can't use the folder: {problem}")
       io.Error(reason) => io.report(1, "soundings: can't use the folder: {reason}")
     }
   }

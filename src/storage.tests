@@ -2,6 +2,8 @@ import sim
 import system { FakeDisk, FakeLog }
 import ./carrying { carry_over }
 import ./draft { Choices }
+import ./inspection { has_tables_of }
+import ./reports
 import ./rules { Rules }
 import ./samples { slope }
 import ./saved_files { concerns_file, selection_file }
@@ -44,9 +46,9 @@ fn loaded(path: Path = "out") -> Choices? {
   folder.load(survey.parse(slope)).map(saved => saved.choices())
 }
 
-fn has_both_tables() -> Bool {
-  storage().has(selection_file) and storage().has(concerns_file)
-}
+fn has_file(name: Str) -> Bool { io.exists("out/{name}") }
+
+fn has_both_tables() -> Bool { has_file(selection_file) and has_file(concerns_file) }
 
 test "a saved draft loads again" {
   expect loaded() is none and not has_both_tables()
@@ -96,9 +98,9 @@ test "a save removes another draft's changes.csv, but no other file of that name
   is_stray = each(true, false)
   text = if is_stray { reports.changes_table(carried_draft()) } else { "line,x,y,depth\n" }
   io.save("out/changes.csv", text else panic("it was carried over"))
-  expect folder.has_tables_of(first_draft()) != is_stray
+  expect has_tables_of("out", first_draft()) != is_stray
   folder.save(first_draft())
-  expect folder.has_tables_of(first_draft()) and folder.has(changes_file) != is_stray
+  expect has_tables_of("out", first_draft()) and has_file(changes_file) != is_stray
 }
 
 test "a draft of another survey is refused" {
@@ -117,7 +119,7 @@ test "a damaged draft is refused" {
 
 test "someone else's tables aren't taken over" {
   io.save("out/{each(selection_file, concerns_file, changes_file)}", "mine")
-  expect loaded() fails Problem.other_files
+  expect loaded() fails inspection.Problem.other_files
 }
 
 test "a full disk leaves the last save whole" {
@@ -163,12 +165,12 @@ test "wherever a save fails, a selection is only ever beside its own changes" {
   calls = each(0..=most_calls)
   is_met = save_with_fault(edit folder, drafts[1], calls)
   expect if calls == 0 { is_met } else { calls < most_calls or not is_met }
-  if folder.has(draft_file) and folder.has(selection_file) {
-    expect drafts.any(each => each.choices() == loaded() and folder.has_tables_of(each))
+  if has_file(draft_file) and has_file(selection_file) {
+    expect drafts.any(each => each.choices() == loaded() and has_tables_of("out", each))
   }
 
   folder.save(drafts[1])
-  expect loaded() == drafts[1].choices() and folder.has_tables_of(drafts[1])
+  expect loaded() == drafts[1].choices() and has_tables_of("out", drafts[1])
 }
 
 test "a rescue that fails at any point leaves the other draft alone, and can be tried again" {
@@ -178,9 +180,9 @@ test "a rescue that fails at any point leaves the other draft alone, and can be 
   calls = each(0..=most_calls)
   is_met = save_with_fault(edit folder, second_draft(), calls)
   expect if calls == 0 { is_met } else { calls < most_calls or not is_met }
-  if folder.rescue is none { folder.save(second_draft()) }
+  if folder.latest?.rescue is none { folder.save(second_draft()) }
 
-  name = folder.rescue?.name else panic("it was rescued")
+  name = folder.latest?.rescue?.name else panic("it was rescued")
   expect loaded("out/{name}") == second_draft().choices()
   expect io.read("out/{name}/{selection_file}") == reports.selection_table(second_draft())
   for path, contents in others { expect Fs.files.get(path) == contents }
@@ -194,7 +196,7 @@ test "a draft.json that can't be read is left alone" {
     Fs.denied = ["out/draft.json"]
   }
 
-  expect after_saving(first_draft()).rescue?.name == "rescued-1"
+  expect after_saving(first_draft()).latest?.rescue?.name == "rescued-1"
   expect io.list_names("out") == ["draft.json", "rescued-1"]
 }
 

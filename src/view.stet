@@ -89,7 +89,7 @@ fn save(edit app: App, edit folder: Storage) {
   }
 
   folder.save(app.draft.value) catch e { return app.mark_not_saved("{e.reason}") }
-  app.mark_saved(folder.rescue)
+  app.mark_saved(folder.latest?.rescue)
 }
 
 // On a screen of at least this size, the header takes as many rows as it needs.
