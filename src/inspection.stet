@@ -33,8 +33,9 @@ pub Obstacle is Shown {
   }
 }
 
-// Fails unless a new draft can begin here.
-pub fn check_is_unused(folder: Path) {
+// Fails unless this draft, which is new, can begin here.
+pub fn check_is_free_for(folder: Path, current: Draft) {
+  check_for_links(folder, tables_of(current))
   if has(folder, draft_file) { fail Problem.has_draft }
   check_has_no_table(folder)
 }

@@ -4,7 +4,7 @@ import io
 import ./draft { Draft }
 import ./draft_json { digest }
 import ./inspection { Obstacle }
-import ./saved_files { Files, changes_file, draft_file }
+import ./saved_files { Files, changes_file, draft_file, tables_of_every_draft }
 import ./sounding { Sounding }
 
 pub type Storage {
@@ -23,8 +23,8 @@ pub data SavedDraft { folder: Path, digest: Text, rescue: Rescue? = none }
 // A save that went to a new folder of this name, inside the draft's own.
 pub data Rescue { name: Text, cause: Obstacle }
 
-pub fn Storage.new(take folder: Path, survey_file: [u8]) -> Storage {
-  Storage { folder, survey_sha256: digest(survey_file) }
+pub fn Storage.new(take folder: Path, take survey_sha256: Text) -> Storage {
+  Storage { folder, survey_sha256 }
 }
 
 // Returns none if nothing has been saved here.
@@ -37,6 +37,13 @@ pub fn Storage.load(edit self, soundings: [Sounding]) -> Draft? {
   opened = draft_json.decode(contents, soundings, @survey_sha256)
   @set_own_draft(digest(contents))
   opened
+}
+
+// The same, for a run that will save here. A link can make a draft look missing or damaged, so
+// that's said first.
+pub fn Storage.load_to_edit(edit self, soundings: [Sounding]) -> Draft? {
+  inspection.check_for_links(@folder, tables_of_every_draft)
+  @load(soundings)
 }
 
 // Saves in the folder, or in a new one inside it if a link or another draft has taken this one's

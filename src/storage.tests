@@ -17,7 +17,7 @@ fn disk_with_folder() -> FakeDisk {
 
 with Fs, Disk, FileInfo, FileControl = disk_with_folder(), Log = FakeLog.new()
 
-fn storage() -> Storage { Storage.new("out", slope) }
+fn storage() -> Storage { Storage.new("out", digest(slope)) }
 
 fn first_draft() -> Draft { Draft.new(survey.parse(slope), Rules {}) }
 
@@ -42,7 +42,7 @@ fn after_saving(current: Draft) -> Storage {
 }
 
 fn loaded(path: Path = "out") -> Choices? {
-  var folder = Storage.new(path, slope)
+  var folder = Storage.new(path, digest(slope))
   folder.load(survey.parse(slope)).map(saved => saved.choices())
 }
 
@@ -106,7 +106,7 @@ test "a save removes another draft's changes.csv, but no other file of that name
 test "a draft of another survey is refused" {
   _ = after_saving(first_draft())
   changed = slope.replace("0,90,5", "0,90,1")
-  var folder = Storage.new("out", changed)
+  var folder = Storage.new("out", digest(changed))
   expect folder.load(survey.parse(changed)) fails draft_json.Problem.other_survey
 }
 
