@@ -11,6 +11,7 @@ import extra/term_ui as ui
 import ./app { App }
 import ./opening { Failure }
 import ./options { Options }
+import ./saving { save_if_at_risk }
 import ./storage { SavedDraft, Storage }
 import ./survey
 import ./view
@@ -47,9 +48,8 @@ fn run(options: Options) -> ui.Ending {
     // If a signal stopped the program, it exits by that signal once main has returned.
     if received is some(signal) { Signals.exit_with_signal(signal) }
 
-    // She wasn't asked, and a closed window shouldn't cost her the day's decisions.
-    if ending is :interrupted and (work.app.saving is :changed or work.folder.has_lost_draft()) {
-      work.folder.save(work.app.draft.value) catch e {
+    if ending is :interrupted {
+      save_if_at_risk(edit work.app, edit work.folder) catch e {
         fail Failure { message: "can't save the draft: {e}" }
       }
     }

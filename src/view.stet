@@ -4,6 +4,7 @@ import extra/tui { Run, Style }
 import ./app { App }
 import ./concerns { Concern }
 import ./meters { Meters }
+import ./saving { look_for_saved_draft, save }
 import ./sketch { Choice, Mark }
 import ./storage { Storage }
 import ./wording
@@ -79,17 +80,8 @@ fn quit_or_ask(edit app: App, folder: Storage) {
   // It quits unasked only if the saved draft has just been found.
   claim before ui.quit() { last Storage.has_lost_draft returned false }
 
-  if folder.has_lost_draft() { app.mark_lost() }
+  look_for_saved_draft(edit app, folder)
   if app.saving is :saved { ui.quit() } else { app.is_asking_to_save = true }
-}
-
-fn save(edit app: App, edit folder: Storage) {
-  claim before App.mark_saved(marked, _) {
-    last Storage.save(_, written) returned _ and identical(written, marked.draft.value)
-  }
-
-  folder.save(app.draft.value) catch e { return app.mark_not_saved("{e.reason}") }
-  app.mark_saved(folder.latest?.rescue)
 }
 
 // On a screen of at least this size, the header takes as many rows as it needs.
