@@ -1,10 +1,9 @@
 // Where the cartographer is in the queue, and what she can do there. This knows nothing about the
-// screen or the disk.
+// screen or the disk, and its notices are worded in wording.stet.
 import ./concerns { Concern, Spot, flags, misleads }
-import ./draft { Draft, Refusal }
+import ./draft { Draft }
 import ./sketch { Zoom }
-import ./sounding { Sounding, figure }
-import ./storage { Rescue }
+import ./sounding { Sounding }
 import ./wording
 
 // What came of the last key.
@@ -95,7 +94,7 @@ pub fn App.decide(edit self, decision: Decision) {
   wanted = spot.concerns[@row].sounding
   var next = @draft.value
   outcome = apply(edit next, decision, spot, wanted) catch refusal {
-    @notice = :refused(refusal.message)
+    @notice = :refused(wording.refused(refusal))
     return
   }
 
@@ -104,29 +103,27 @@ pub fn App.decide(edit self, decision: Decision) {
 
 // Returns a sentence that says what was done.
 fn apply(edit current: Draft, decision: Decision, spot: Spot, wanted: Sounding) -> Text {
-  soundings = spot.concerns.size.with_noun("sounding", "soundings")
-  unit = current.unit()
   match decision {
     :add => {
       current.add(wanted)
-      "Added {figure(wanted.depth, unit)}."
+      wording.added(wanted, current.unit())
     }
     :swap => {
       dropped = current.swapped_for(wanted)
       current.swap(wanted)
-      "Swapped {figure(wanted.depth, unit)} in for {wording.figures(dropped, unit)}."
+      wording.swapped(wanted, dropped, current.unit())
     }
     :keep => {
       current.keep(spot)
-      "Kept the labels, and left out {soundings}."
+      wording.kept(spot)
     }
     :refer(note) => {
       current.refer(spot, note)
-      "Referred {soundings}."
+      wording.referred(spot)
     }
     :withdraw => {
       current.withdraw(spot)
-      "Withdrew the referral of {soundings}."
+      wording.withdrew(spot)
     }
   }
 }
@@ -135,7 +132,7 @@ fn apply(edit current: Draft, decision: Decision, spot: Spot, wanted: Sounding) 
 pub fn App.begin_referral(edit self) {
   spot = @spot() else return
   if spot.topic is :referred(_) {
-    @notice = :refused(Refusal.already_referred.message)
+    @notice = :refused(wording.refused(:already_referred))
   } else {
     @note = ""
   }
@@ -157,12 +154,12 @@ pub fn App.switch_unit(edit self) {
 pub fn App.undo(edit self) {
   var next = @draft.value
   undone = next.undo() catch refusal {
-    @notice = :refused(refusal.message)
+    @notice = :refused(wording.refused(refusal))
     return
   }
 
   subject = undone else return @show_switched(next)
-  @replace_draft(next, "Undid the decision about {figure(subject.depth, next.unit())}.")
+  @replace_draft(next, wording.undid(subject, next.unit()))
   @go_to(subject)
 }
 
@@ -196,25 +193,19 @@ fn App.replace_draft(edit self, take next: Draft, take outcome: Text) {
   @saving = :changed
 }
 
-pub fn App.mark_saved(edit self, rescue: Rescue?) {
+pub fn App.mark_saved(edit self, take notice: Text) {
   @saving = :saved
-  if rescue is some(Rescue { name, cause }) {
-    @notice = :done("Saved in the subfolder {name}, since {cause}.")
-    return
-  }
-
-  remaining = @spots.sum(spot => spot.concerns.size).with_noun("concern", "concerns")
-  @notice = :done("Saved the selection, with {remaining} remaining.")
+  @notice = :done(notice)
 }
 
-pub fn App.mark_not_saved(edit self, reason: Str) {
+pub fn App.mark_not_saved(edit self, take notice: Text) {
   // A save that stopped partway may have taken the last one's selection away.
   if @saving is :saved { @saving = :unwritten }
-  @notice = :refused("Not saved: {reason}")
+  @notice = :refused(notice)
 }
 
 // The decisions that were saved are at risk again.
-pub fn App.mark_lost(edit self) {
+pub fn App.mark_lost(edit self, take notice: Text) {
   @saving = :changed
-  @notice = :refused("The saved draft has been moved, changed or deleted.")
+  @notice = :refused(notice)
 }

@@ -45,14 +45,13 @@ pub type Draft {
     if fails { identical(self, old self) }
   }
 
-pub table Refusal  | message: Str {
-  already_printed  | "That sounding is already printed."
-  no_room          | "Its label would overlap another. Swap it in instead."
-  still_flagged    | "A hidden shallow can't be dismissed. Print it or refer it."
-  already_referred | "That spot has already been referred."
-  not_referred     | "That spot hasn't been referred."
-  nothing_to_undo  | "There's nothing to undo."
-}
+pub type Refusal =
+  | already_printed
+  | no_room
+  | still_flagged
+  | already_referred
+  | not_referred
+  | nothing_to_undo
 
 pub fn Draft.new(take soundings: List<Sounding>, rules: Rules) -> Draft {
   require soundings.size > 0

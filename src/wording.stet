@@ -1,11 +1,14 @@
-// The sentences that describe a spot, and what was carried over.
+// The sentences on the screen: those that describe a spot, and the notices of what has happened.
 import ./carrying { Carried }
 import ./concerns { Concern, Spot }
-import ./draft { Draft }
+import ./draft { Draft, Refusal }
 import ./meters
 import ./sounding { Sounding, Unit, figure, squared_distance }
+import ./storage { Rescue }
 
-pub fn figures(printed: [Sounding], unit: Unit) -> Text {
+// ## A spot
+
+fn figures(printed: [Sounding], unit: Unit) -> Text {
   printed.map(label => figure(label.depth, unit)).join(" and ")
 }
 
@@ -78,6 +81,35 @@ pub fn offer(current: Draft, wanted: Sounding) -> Text {
   "{adding} Swap drops {figures(dropped, unit)}{warning}."
 }
 
+// ## Notices
+
+pub table refused(refusal: Refusal) -> Str {
+  :already_printed  => "That sounding is already printed."
+  :no_room          => "Its label would overlap another. Swap it in instead."
+  :still_flagged    => "A hidden shallow can't be dismissed. Print it or refer it."
+  :already_referred => "That spot has already been referred."
+  :not_referred     => "That spot hasn't been referred."
+  :nothing_to_undo  => "There's nothing to undo."
+}
+
+pub fn added(wanted: Sounding, unit: Unit) -> Text { "Added {figure(wanted.depth, unit)}." }
+
+pub fn swapped(wanted: Sounding, dropped: [Sounding], unit: Unit) -> Text {
+  "Swapped {figure(wanted.depth, unit)} in for {figures(dropped, unit)}."
+}
+
+pub fn kept(spot: Spot) -> Text { "Kept the labels, and left out {size_of(spot)}." }
+
+pub fn referred(spot: Spot) -> Text { "Referred {size_of(spot)}." }
+
+pub fn withdrew(spot: Spot) -> Text { "Withdrew the referral of {size_of(spot)}." }
+
+fn size_of(spot: Spot) -> Text { spot.concerns.size.with_noun("sounding", "soundings") }
+
+pub fn undid(subject: Sounding, unit: Unit) -> Text {
+  "Undid the decision about {figure(subject.depth, unit)}."
+}
+
 // Says what a switch of unit did. It may displace labels or print them again, but never both.
 pub fn switched(earlier: Draft, now: Draft) -> Text {
   done = "Switched the labels to {now.unit().name}."
@@ -96,6 +128,19 @@ pub fn carried_over(earlier: Draft, carried: Carried) -> Text {
 }
 
 fn share(part: Size, whole: Size) -> Text { "{part.with_commas()} of {whole.with_commas()}" }
+
+pub fn saved(spots: [Spot], rescue: Rescue?) -> Text {
+  if rescue is some(Rescue { name, cause }) {
+    return "Saved in the subfolder {name}, since {cause}."
+  }
+
+  remaining = spots.sum(spot => spot.concerns.size).with_noun("concern", "concerns")
+  "Saved the selection, with {remaining} remaining."
+}
+
+pub fn not_saved(reason: Str) -> Text { "Not saved: {reason}" }
+
+pub const draft_lost = "The saved draft has been moved, changed or deleted."
 
 test "a point is placed by the nearest of eight directions" {
   origin = Sounding { line: 2, x: 0, y: 0, depth: 0 }
