@@ -1,7 +1,7 @@
 // Where the cartographer is in the queue, and what she can do there. This knows nothing about the
 // screen or the disk, and its notices are worded in wording.stet.
 import ./concerns { Concern, Spot, flags, misleads }
-import ./draft { Draft }
+import ./draft { Draft, Subject }
 import ./sketch { Zoom }
 import ./sounding { Sounding }
 import ./wording
@@ -147,35 +147,40 @@ pub fn App.switch_unit(edit self) {
 
   var next = @draft.value
   next.switch_unit()
-  @show_switched(next)
+  outcome = wording.switched(@draft.value, next)
+  @replace_draft_at(:unit, next, outcome)
 }
 
-// Takes back the latest decision, and goes back to the sounding that it was about.
+// Takes back the latest decision, and goes back to what it was about.
 pub fn App.undo(edit self) {
   var next = @draft.value
-  undone = next.undo() catch refusal {
+  subject = next.undo() catch refusal {
     @notice = :refused(wording.refused(refusal))
     return
   }
 
-  subject = undone else return @show_switched(next)
-  @replace_draft(next, wording.undid(subject, next.unit()))
-  @go_to(subject)
+  outcome = wording.undid(subject, @draft.value, next)
+  @replace_draft_at(subject, next, outcome)
 }
 
-// A switch is about no one place, so the chosen sounding stays chosen.
-fn App.show_switched(edit self, take next: Draft) {
+// Replaces the draft, and goes to the subject. The unit is at no one place, so for that the chosen
+// sounding stays chosen.
+fn App.replace_draft_at(edit self, subject: Subject, take next: Draft, take outcome: Text) {
   proved require next.chart.survey.value == @draft.chart.survey.value and next.rules == @draft.rules
 
-  chosen = @chosen()
-  @replace_draft(next, wording.switched(@draft.value, next))
-  if chosen is some(concern) { @go_to(concern.sounding) }
+  wanted: Sounding? = match subject {
+    :sounding(point) => point
+    :unit => @chosen()?.sounding
+  }
+
+  @replace_draft(next, outcome)
+  if wanted is some(point) { @go_to(point) }
 }
 
 // Does nothing if the sounding isn't in the queue.
-fn App.go_to(edit self, subject: Sounding) {
+fn App.go_to(edit self, wanted: Sounding) {
   for position, spot in @spots.value {
-    if spot.concerns.find_where(concern => concern.sounding == subject) is some(row) {
+    if spot.concerns.find_where(concern => concern.sounding == wanted) is some(row) {
       (@position, @row) = (position, row)
     }
   }

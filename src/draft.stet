@@ -8,24 +8,35 @@ import ./selection { Selection, first_selection, is_displaced, place }
 import ./sounding { Line, Sounding, Unit }
 import ./survey { at_line, has_distinct_lines }
 
-// What it takes to undo a decision.
+// What a decision is about.
+pub type Subject = sounding(Sounding) | unit
+
+// What it takes to undo a decision. `about` is the shallowest sounding of its spot.
 type Step =
   | printed(added: Sounding, dropped: List<Sounding>, was_crowded: Bool)
-  | kept(List<Line>)
-  | referred
-  | withdrew(position: Size, Referral)
+  | kept(about: Sounding, lines: List<Line>)
+  | referred(about: Sounding)
+  | withdrew(about: Sounding, position: Size, referral: Referral)
   | switched(displaced: List<Line>)
+
+fn Step.subject(self) -> Subject {
+  match self {
+    :printed(about, _, _) | :kept(about, _) | :referred(about) | :withdrew(about, _, _) =>
+      :sounding(about)
+    :switched(_) => :unit
+  }
+}
 
 pub type Draft {
   pub readonly rules: Rules,
   pub readonly chart: Chart,
-  // Soundings that lost a collision when they were proposed, and haven't been decided since.
+  // Soundings whose labels had no room when they were proposed, or were displaced by a switch or
+  // by carrying over, and that haven't been printed or kept since.
   pub readonly crowded: Set<Line>,
   pub readonly referrals: List<Referral> = [],
   // What carrying it over changed, or none if it began as a first selection.
   pub readonly changes: Frozen<List<Change>>? = none,
-  // Each step comes with the sounding that it was about, if any.
-  history: List<(Sounding?, Step)> = [],
+  history: List<Step> = [],
 }
   claim @chart.labels.scale == @rules.scale
 
@@ -243,7 +254,7 @@ fn Draft.print(edit self, wanted: Sounding, take dropped: List<Sounding>) {
   if @chart.labels.in_the_way(wanted).any(label => not dropped.has(label)) { fail Refusal.no_room }
   if not @chart.exchange(dropped, [wanted]) { panic("the sounding comes from this survey") }
   was_crowded = @crowded.swap_remove(wanted.line)
-  @history.push((wanted, :printed(wanted, dropped, was_crowded)))
+  @history.push(:printed(wanted, dropped, was_crowded))
 }
 
 // Leaves a crowded spot's labels as they are, and stops asking about it.
@@ -257,7 +268,7 @@ pub fn Draft.keep(edit self, spot: Spot) {
     :crowded_by(_) => for line in spot.lines() { _ = @crowded.swap_remove(line) }
   }
 
-  @history.push((spot.shallowest(), :kept(spot.lines())))
+  @history.push(:kept(spot.shallowest(), spot.lines()))
 }
 
 pub fn Draft.refer(edit self, spot: Spot, note: Str) {
@@ -269,7 +280,7 @@ pub fn Draft.refer(edit self, spot: Spot, note: Str) {
 
   if spot.topic is :referred(_) { fail Refusal.already_referred }
   @referrals.push(Referral { note, lines: spot.lines() })
-  @history.push((spot.shallowest(), :referred))
+  @history.push(:referred(spot.shallowest()))
 }
 
 pub fn Draft.withdraw(edit self, spot: Spot) {
@@ -278,7 +289,7 @@ pub fn Draft.withdraw(edit self, spot: Spot) {
   claim if spot.topic is :referred(position) { @referrals == (old @referrals).without(position) }
 
   :referred(position) = spot.topic else fail Refusal.not_referred
-  @history.push((spot.shallowest(), :withdrew(position, @referrals.remove(position))))
+  @history.push(:withdrew(spot.shallowest(), position, @referrals.remove(position)))
 }
 
 // Switching straight back prints the labels that were displaced again.
@@ -292,9 +303,9 @@ pub fn Draft.switch_unit(edit self) {
         and is_displaced(label, @chart.labels.printed, @rules.scale, @unit()))
   }
 
-  restored: List<Line> = if @history.last() is some((_, :switched(lines))) { lines } else { [] }
+  restored: List<Line> = if @history.last() is some(:switched(lines)) { lines } else { [] }
   displaced = @print_in_other_unit(restored)
-  @history.push((none, :switched(displaced)))
+  @history.push(:switched(displaced))
 }
 
 // Gives the labels room afresh, along with these crowded soundings, since a figure may be wider in
@@ -308,17 +319,18 @@ fn Draft.print_in_other_unit(edit self, restored: [Line]) -> List<Line> {
   placed.crowded
 }
 
-// Takes back the latest decision, and returns the sounding that it was about. A switch has none.
-pub fn Draft.undo(edit self) -> Sounding? {
-  (subject, step) = @history.pop() else fail Refusal.nothing_to_undo
+// Takes back the latest decision, and returns what it was about.
+pub fn Draft.undo(edit self) -> Subject {
+  step = @history.pop() else fail Refusal.nothing_to_undo
+  subject = step.subject()
   match step {
     :printed(added, dropped, was_crowded) => {
       if not @chart.exchange([added], dropped) { panic("these labels were printed before") }
       if was_crowded { @crowded.add(added.line) }
     }
-    :kept(lines) => @crowded.extend(lines)
-    :referred => _ = @referrals.pop()
-    :withdrew(position, referral) => @referrals.insert(position, referral)
+    :kept(_, lines) => @crowded.extend(lines)
+    :referred(_) => _ = @referrals.pop()
+    :withdrew(_, position, referral) => @referrals.insert(position, referral)
     :switched(displaced) => _ = @print_in_other_unit(displaced)
   }
 

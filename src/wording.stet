@@ -1,7 +1,7 @@
 // The sentences on the screen: those that describe a spot, and the notices of what has happened.
 import ./carrying { Carried }
 import ./concerns { Concern, Spot }
-import ./draft { Draft, Refusal }
+import ./draft { Draft, Refusal, Subject }
 import ./meters
 import ./sounding { Sounding, Unit, figure, squared_distance }
 import ./storage { Rescue }
@@ -106,8 +106,12 @@ pub fn withdrew(spot: Spot) -> Text { "Withdrew the referral of {size_of(spot)}.
 
 fn size_of(spot: Spot) -> Text { spot.concerns.size.with_noun("sounding", "soundings") }
 
-pub fn undid(subject: Sounding, unit: Unit) -> Text {
-  "Undid the decision about {figure(subject.depth, unit)}."
+// Undoing a switch reads as another switch.
+pub fn undid(subject: Subject, earlier: Draft, now: Draft) -> Text {
+  match subject {
+    :sounding(point) => "Undid the decision about {figure(point.depth, now.unit())}."
+    :unit => switched(earlier, now)
+  }
 }
 
 // Says what a switch of unit did. It may displace labels or print them again, but never both.
