@@ -3,8 +3,10 @@ import ./changes { Change, Role, kind_of }
 import ./concerns { Referral, positions_by_line }
 import ./draft { Draft }
 import ./matching { Matching, is_fresh }
+import ./nearby { Nearby }
+import ./placing { Selection, give_room }
 import ./rules { Rules, Tolerance }
-import ./selection { Nearby, Selection, place, shoal_tops }
+import ./shoals { shoal_tops }
 import ./sounding { Line, Sounding }
 import ./survey { has_distinct_lines }
 
@@ -93,7 +95,7 @@ pub fn carry_over(earlier: Draft, take soundings: List<Sounding>, rules: Rules) 
   labels = earlier.chart.labels.printed.filter_map(label => matching.successor(label))
   crowded = earlier.crowded.filter_map(line => matching.successor(earlier.sounding_at(line)))
   proposed = proposals(earlier, matching, soundings, rules, labels, crowded)
-  placed = place(proposed, rules.scale, earlier.unit())
+  placed = give_room(proposed, rules.scale, earlier.unit())
   printed = Set.of(placed.labels.printed)
   still_crowded = crowded.filter(each => not printed.has(each)).map(each => each.line)
   selection = Selection { ..placed, crowded: placed.crowded + still_crowded }

@@ -5,8 +5,9 @@ import ./changes { Change }
 import ./chart { Chart }
 import ./concerns { Concern, Referral, Spot, flags, misleads }
 import ./labels { Labels, is_nearest, overlap }
+import ./placing { Selection, give_room, is_displaced }
 import ./rules { Rules }
-import ./selection { Selection, first_selection, is_displaced, place }
+import ./selection { first_selection }
 import ./sounding { Line, Sounding, Unit }
 import ./survey { at_line, has_distinct_lines }
 
@@ -229,7 +230,8 @@ pub fn Draft.switch_unit(edit self) {
 // the other unit. Returns the lines of those that got none, which are now crowded.
 fn Draft.print_in_other_unit(edit self, restored: [Line]) -> List<Line> {
   wanted = @chart.labels.printed + restored.map(line => @sounding_at(line))
-  placed = place(wanted.sorted_by(each => (each.depth, each.line)), @rules.scale, @unit().other())
+  placed =
+    give_room(wanted.sorted_by(each => (each.depth, each.line)), @rules.scale, @unit().other())
   @chart.relabel(placed.labels)
   for line in restored { _ = @crowded.swap_remove(line) }
   @crowded.extend(placed.crowded)

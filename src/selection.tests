@@ -1,5 +1,6 @@
 import ./rules { Spacing }
-import ./samples { Point, Setup, seabed_with, sounding_at, survey_of }
+import ./samples { Point, seabed_with, sounding_at, survey_of }
+import ./sounding { Depth, squared_distance }
 
 fn shoals(selection: Selection) -> List<Depth> {
   selection.labels.printed.map(label => label.depth).filter(depth => depth < 10_000)
@@ -52,22 +53,4 @@ test "each sounding is covered by a proposal that's no deeper" (
       expect selection.labels.in_the_way(each).any(label => label.depth <= each.depth)
     }
   }
-}
-
-test "collisions are settled as if each label were added in its turn" (
-  points: List<Point>,
-  setup: Setup,
-  unit: Unit,
-  is_widest: Bool,
-) {
-  drying = if is_widest { 2_000_000 } else { 0 }
-  proposed = survey_of(points).map(each => Sounding { ..each, depth: each.depth - drying })
-  var placed = Labels.new(setup.rules.scale, unit)
-  var chosen = List<Sounding>()
-  var crowded = List<Line>()
-  for each in proposed {
-    if placed.add(each) { chosen.push(each) } else { crowded.push(each.line) }
-  }
-
-  expect settle_collisions(proposed, setup.rules.scale, unit) == (chosen, crowded)
 }
