@@ -7,7 +7,7 @@ import ./nearby { Nearby }
 import ./placing { Selection, give_room }
 import ./rules { Rules, Tolerance }
 import ./shoals { shoal_tops }
-import ./sounding { Line, Sounding }
+import ./sounding { Line, Sounding, shallowest_first }
 import ./survey { has_distinct_lines }
 
 // `labels` is how many of the old labels have a successor that's printed.
@@ -123,8 +123,8 @@ fn proposals(
   claim result.size > 0 and every each in soundings { result[0].depth <= each.depth }
   claim every proposal in result { soundings.has(proposal) }
 
-  by_depth = soundings.sorted_by(each => each.depth)
-  var proposed = labels.sorted_by(label => (label.depth, label.line))
+  by_depth = shallowest_first(soundings)
+  var proposed = shallowest_first(labels)
   if proposed.first()?.depth != by_depth[0].depth { proposed.insert(0, by_depth[0]) }
 
   var nearby = Nearby.within_spacing(rules), old_labels = Nearby.within_spacing(earlier.rules)

@@ -114,7 +114,8 @@ fn Spot.rank(self) -> (Int, Int) {
   }
 }
 
-// Gathers concerns into spots, in the order of the queue.
+// Gathers concerns into spots, in the order of the queue. Ties stay in the order that they're given
+// in, which from `find` is that of their lines.
 pub fn gather(found: [Concern]) -> List<Spot> {
   claim every concern in found {
     any spot in result { spot.concerns.has(concern) }

@@ -8,7 +8,7 @@ import ./labels { Labels, is_nearest, overlap }
 import ./placing { Selection, give_room, is_displaced }
 import ./rules { Rules }
 import ./selection { first_selection }
-import ./sounding { Line, Sounding, Unit }
+import ./sounding { Line, Sounding, Unit, shallowest_first }
 import ./survey { at_line, has_distinct_lines }
 
 // What a decision is about.
@@ -230,8 +230,7 @@ pub fn Draft.switch_unit(edit self) {
 // the other unit. Returns the lines of those that got none, which are now crowded.
 fn Draft.print_in_other_unit(edit self, restored: [Line]) -> List<Line> {
   wanted = @chart.labels.printed + restored.map(line => @sounding_at(line))
-  placed =
-    give_room(wanted.sorted_by(each => (each.depth, each.line)), @rules.scale, @unit().other())
+  placed = give_room(shallowest_first(wanted), @rules.scale, @unit().other())
   @chart.relabel(placed.labels)
   for line in restored { _ = @crowded.swap_remove(line) }
   @crowded.extend(placed.crowded)

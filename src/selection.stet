@@ -4,7 +4,7 @@ import ./nearby { Nearby }
 import ./placing { Selection, give_room }
 import ./rules { Rules }
 import ./shoals { shoal_tops }
-import ./sounding { Sounding }
+import ./sounding { Sounding, shallowest_first }
 
 pub fn first_selection(survey: [Sounding], rules: Rules) -> Selection {
   require survey.size > 0
@@ -27,7 +27,7 @@ fn proposals(survey: [Sounding], rules: Rules) -> List<Sounding> {
   claim every proposal in result { survey.has(proposal) }
 
   tops = shoal_tops(survey, rules)
-  by_depth = survey.sorted_by(each => each.depth)
+  by_depth = shallowest_first(survey)
   var proposed: List<Sounding> = [by_depth[0]]
   var nearby = Nearby.within_spacing(rules)
   nearby.add(by_depth[0])

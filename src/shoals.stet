@@ -2,11 +2,9 @@
 import ./labels { character_width }
 import ./nearby { Square, block_around, square_of }
 import ./rules { Rules }
-import ./sounding { Depth, Line, Sounding }
+import ./sounding { Depth, Line, Sounding, comes_before }
 
 type Relief { shallowest: Sounding, deepest: Depth }
-
-fn is_shallower(a: Sounding, b: Sounding) -> Bool { (a.depth, a.line) < (b.depth, b.line) }
 
 // A top is the shallowest sounding in a block of squares, each a character wide. It has to stand
 // more than the tolerance above some other sounding there, or every ripple would be one.
@@ -15,7 +13,7 @@ pub fn shoal_tops(survey: [Sounding], rules: Rules) -> Set<Line> {
   for each in survey {
     square = square_of(each, character_width(rules.scale))
     edit relief = squares.get_or_insert(square, Relief { shallowest: each, deepest: each.depth })
-    if is_shallower(each, relief.shallowest) { relief.shallowest = each }
+    if comes_before(each, relief.shallowest) { relief.shallowest = each }
     relief.deepest = max(relief.deepest, each.depth)
   }
 
@@ -23,7 +21,7 @@ pub fn shoal_tops(survey: [Sounding], rules: Rules) -> Set<Line> {
   for square, relief in squares {
     top = relief.shallowest
     around = block_around(square).filter_map(each => squares.get(each))
-    if around.any(each => is_shallower(each.shallowest, top)) { continue }
+    if around.any(each => comes_before(each.shallowest, top)) { continue }
     if around.any(each => each.deepest - top.depth > rules.tolerance) { tops.add(top.line) }
   }
 

@@ -13,6 +13,17 @@ pub type Line = Size
 // x runs east, and y north.
 pub data Sounding { line: Line, x: Coordinate, y: Coordinate, depth: Depth }
 
+// Soundings get their turn from the shallowest down, and among equal depths by their lines.
+pub fn comes_before(a: Sounding, b: Sounding) -> Bool { (a.depth, a.line) < (b.depth, b.line) }
+
+// Returns them in that order. Two stable sorts by an Int are quicker than one by the pair.
+pub fn shallowest_first(soundings: [Sounding]) -> List<Sounding> {
+  var sorted = copy soundings
+  sorted.sort_by_int(each => each.line)
+  sorted.sort_by_int(each => each.depth)
+  sorted
+}
+
 // What a chart's labels are in. Everything else is in meters.
 pub type Unit = meters | feet
 

@@ -1,4 +1,5 @@
 import ./meters
+import ./samples { Point, survey_of }
 
 expect figure_in_meters(4399) == "4.3"
   and figure_in_meters(0) == "0.0"
@@ -39,4 +40,11 @@ test "the distance across the widest survey is exact" {
   a = Sounding { line: 2, x: -100_000_000_000, y: -100_000_000_000, depth: 0 }
   b = Sounding { line: 3, x: 100_000_000_000, y: 100_000_000_000, depth: 0 }
   expect squared_distance(a, b) == 80_000_000_000_000_000_000_000
+}
+
+test "sorting puts soundings in their turn, whatever order they come in" (points: List<Point>) {
+  soundings = survey_of(points)
+  sorted = shallowest_first(each(soundings, soundings.reversed()))
+  expect sorted.sorted_by(point => point.line) == soundings
+  for at in 1..sorted.size { expect comes_before(sorted[at - 1], sorted[at]) }
 }
