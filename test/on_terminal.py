@@ -1,4 +1,4 @@
-"""Runs the built program on survey.csv and the folder out, on a pseudo-terminal."""
+"""Runs the built program on a pseudo-terminal."""
 import fcntl
 import os
 import pty
@@ -11,10 +11,10 @@ import time
 
 
 class Run:
-    def __init__(self, *options):
+    def __init__(self, *options, survey="survey.csv", folder="out"):
         self.keyboard, terminal = pty.openpty()
         fcntl.ioctl(terminal, termios.TIOCSWINSZ, struct.pack("4H", 24, 80, 0, 0))
-        command = [os.environ["PROGRAM"], "survey.csv", "out", *options]
+        command = [os.environ["PROGRAM"], survey, folder, *options]
         self.program = subprocess.Popen(command, stdin=terminal, stdout=terminal)
         os.close(terminal)
 
