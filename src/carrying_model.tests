@@ -1,5 +1,5 @@
-// Carrying over, the slow and plain way, from the words of NOTES.md. It shares no logic with the
-// real one.
+// Carrying over, the slow and plain way, from the words of README.md and NOTES.md. It shares no
+// logic with the real one.
 import ./concerns { Referral }
 import ./model { Model }
 import ./rules { Rules }

@@ -1,5 +1,5 @@
-// A slow, plain draft, written from SPEC.md and NOTES.md. It shares no logic with the real one, and
-// takes only the first selection from it.
+// A slow, plain draft, written from SPEC.md, README.md and NOTES.md. It shares no logic with the
+// real one, and takes only the first selection from it.
 import ./concerns { Referral }
 import ./decisions { Action, Decision, decide }
 import ./draft { Draft }
