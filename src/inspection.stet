@@ -93,7 +93,7 @@ pub fn has_tables_of(folder: Path, current: Draft) -> Bool {
 
 // Returns true if draft.json can be read, and has this digest. One that a link leads to doesn't
 // count, since it couldn't be resumed.
-pub fn has_draft(folder: Path, expected: Str) -> Bool {
+pub fn has_draft_with_digest(folder: Path, expected: Str) -> Bool {
   path: Path = "{folder}/{draft_file}"
   (not is_link(path) and digest(io.read(path)) == expected) catch _ { false }
 }

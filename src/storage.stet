@@ -91,5 +91,5 @@ fn Storage.make_rescue_folder(self) -> (Text, Path) {
 
 // Returns true if this run has saved or opened a draft.json, and can't find the latest as it was.
 pub fn Storage.has_lost_draft(self) -> Bool {
-  @latest is some(saved) and not inspection.has_draft(saved.folder, saved.digest)
+  @latest is some(saved) and not inspection.has_draft_with_digest(saved.folder, saved.digest)
 }
