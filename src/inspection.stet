@@ -84,11 +84,17 @@ fn has_changes_table(folder: Path) -> Bool {
 // Returns true if the tables can be read, and are just what a save of this draft would leave.
 pub fn has_tables_of(folder: Path, current: Draft) -> Bool {
   {
-    tables_of(current).all(each => io.read("{folder}/{each.file}") == each.contents(current))
+    tables_of(current).all(each => has_table(folder, each, current))
       and not has_stray_changes(folder, current)
   } catch _ {
     false
   }
+}
+
+fn has_table(folder: Path, wanted: Table, current: Draft) -> Bool {
+  // This comes first, so that a large file isn't held in memory while it's worked out.
+  expected = wanted.contents(current)
+  io.read("{folder}/{wanted.file}") == expected
 }
 
 // Returns true if draft.json can be read, and has this digest. One that a link leads to doesn't
